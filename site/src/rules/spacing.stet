@@ -1,0 +1,71 @@
+// The spacing limits. A `line` here is every car that has been sent to assembly, oldest first.
+import json { Json }
+import ./cars { Car, Option }
+
+pub const longest_run = 8
+
+// A station can cope with `most` cars that need it in any run of `run` consecutive cars.
+pub data Limit { most: Int, run: Int } where 1 <= most <= run <= longest_run
+pub data Limits { sunroof: Limit, tow_bar: Limit, hybrid: Limit, leather: Limit }
+
+pub Limit is Json
+pub Limits is Json
+
+pub fn Limits.of(self, option: Option) -> Limit {
+  match option {
+    :sunroof => @sunroof
+    :tow_bar => @tow_bar
+    :hybrid => @hybrid
+    :leather => @leather
+  }
+}
+
+// How many of the line's last `length` cars have the option.
+pub fn load(line: [Car], option: Option, length: Size) -> Int {
+  line[max(line.size - length, 0)..].count(car => car.has(option))
+}
+
+// Whether one more car with this option would be too many.
+pub fn is_full(line: [Car], option: Option, limit: Limit) -> Bool {
+  load(line, option, limit.run - 1) >= limit.most
+}
+
+// The limits that this car would breach if it were sent next.
+pub fn breaches(line: [Car], car: Car, limits: Limits) -> List<Option> {
+  claim every option: Option {
+    result.has(option) == (car.has(option) and is_full(line, option, limits.of(option)))
+  }
+
+  Option.all.filter(option => car.has(option) and is_full(line, option, limits.of(option)))
+}
+
+// The rule in the brief's own terms: the cars in `from..to` are a run that's over the limit.
+spec fn is_over(line: [Car], from: Int, to: Int, option: Option, limit: Limit) -> Bool {
+  0 <= from <= to <= line.size
+    and to - from <= limit.run
+    and line[from..to].count(car => car.options.has(option)) > limit.most
+}
+
+// Wherever a run is over its limit, one of that run's cars was reported as a breach when it was
+// sent.
+pub proof fn no_run_is_missed(line: [Car], from: Int, to: Int, option: Option, limits: Limits) {
+  require is_over(line, from, to, option, limits.of(option))
+  claim any at in from..to { breaches(line[..at], line[at], limits).has(option) }
+
+  // The run's last car with the option is the one that was reported.
+  last = to - 1
+  prove from <= last
+  if line[last].has(option) {
+    start = max(to - limits.of(option).run, 0)
+    prove line[..last][start..] == line[start..from] + line[from..last]
+    prove breaches(line[..last], line[last], limits).has(option)
+  } else {
+    no_run_is_missed(line, from, last, option, limits)
+  }
+}
+
+// A car is only reported if it ends a run that really is over the limit.
+pub proof fn no_false_alarm(line: [Car], at: Int, option: Option, limits: Limits) {
+  require 0 <= at < line.size and breaches(line[..at], line[at], limits).has(option)
+  claim is_over(line, max(at + 1 - limits.of(option).run, 0), at + 1, option, limits.of(option))
+}
