@@ -1,5 +1,7 @@
 // Small cars and limits that the rules' tests share.
 import ./cars { Car, Option }
+import ./holds { Hold }
+import ./shift { Handover, Shift }
 import ./spacing { Limit, Limits }
 
 pub const limits = Limits {
@@ -20,3 +22,22 @@ pub fn cars(words: Str, first: Int = 1) -> List<Car> {
   for initials in words.words() { found.push(car(first + found.size, initials)) }
   found
 }
+
+// A shift whose lanes have three places each. The line's cars are numbered from 1, lane A's from
+// 11, lane B's from 21 and so on, and those that are coming from 91.
+pub fn board(lanes: [Str], line: Str = "", coming: Str = "", holds: [Hold] = []) -> Shift {
+  Shift(Handover {
+    limits,
+    places: 3,
+    lanes: List.filled_by(lanes.size, at => cars(lanes[at], first: 11 + 10 * at)),
+    line: cars(line),
+    coming: cars(coming, first: 91),
+    holds,
+  })
+}
+
+pub fn held(number: Int, from: Int = 0, until: Int = 99) -> Hold {
+  Hold { number, part: :seats, from, until }
+}
+
+pub fn numbers(cars: [Car]) -> List<Int> { cars.map(car => car.number) }

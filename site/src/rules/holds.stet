@@ -1,0 +1,51 @@
+// Holds on cars whose parts are missing.
+
+pub table Part | label: Str {
+  harness      | "wiring harness"
+  seats        | "seats"
+  chip         | "control unit"
+  glass        | "windscreen"
+  unnamed      | "parts"
+}
+
+// The car with this number is held in the takts `from..until`. Nobody knows of it before `from`.
+pub data Hold { number: Int, part: Part, from: Int, until: Int }
+
+pub fn Hold.covers(self, number: Int, takt: Int) -> Bool {
+  @number == number and @from <= takt < @until
+}
+
+pub fn is_held(holds: [Hold], number: Int, takt: Int) -> Bool {
+  holds.any(hold => hold.covers(number, takt))
+}
+
+// The hold that keeps this car back for longest, of those that are in force.
+pub fn longest(holds: [Hold], number: Int, takt: Int) -> Hold? {
+  claim (result is not none) == is_held(holds, number, takt)
+
+  holds.filter(hold => hold.covers(number, takt)).max_by(hold => hold.until)
+}
+
+// The holds as they are once this car's parts have come, in this takt.
+pub fn lifted(holds: [Hold], number: Int, takt: Int) -> List<Hold> {
+  claim not is_held(result, number, takt)
+
+  // Other cars stay held, and the past doesn't change.
+  claim every other: Int, at: Int {
+    if other != number or at < takt { is_held(result, other, at) == is_held(holds, other, at) }
+  }
+
+  holds.map(hold => if hold.covers(number, takt) { Hold { ..hold, until: takt } } else { hold })
+}
+
+test "a hold covers its first takt and not its last" {
+  holds = [Hold { number: 7, part: :seats, from: 3, until: 5 }]
+  expect [2, 3, 4, 5].map(takt => is_held(holds, 7, takt)) == [false, true, true, false]
+  expect not is_held(holds, 8, 3)
+}
+
+test "of two holds at once, the longer one counts" {
+  seats = Hold { number: 7, part: :seats, from: 1, until: 9 }
+  glass = Hold { number: 7, part: :glass, from: 3, until: 5 }
+  expect longest([seats, glass], 7, 4) == seats
+}

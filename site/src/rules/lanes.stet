@@ -1,0 +1,47 @@
+// One first-in, first-out lane of the buffer.
+import ./cars { Car }
+
+// A lane remembers every car that has entered it. The first `gone` of them have left.
+pub type Lane {
+  pub readonly places: Size,
+  pub readonly entered: List<Car>,
+  pub readonly gone: Size,
+}
+  claim @gone <= @entered.size
+  // A lane never holds more cars than it has places.
+  claim @entered.size - @gone <= @places
+
+pub fn Lane.new(places: Size, cars: [Car]) -> Lane {
+  require cars.size <= places
+
+  Lane { places, entered: cars, gone: 0 }
+}
+
+// The cars in the lane now, front first.
+pub fn Lane.cars(self) -> [Car] { @entered[@gone..] }
+
+pub fn Lane.front(self) -> read Car? { @entered.get(@gone) }
+
+pub fn Lane.is_empty(self) -> Bool { @gone == @entered.size }
+
+pub fn Lane.free_places(self) -> Int { @places - (@entered.size - @gone) }
+
+pub fn Lane.enter(edit self, take car: Car) {
+  require @free_places() > 0
+  claim @cars() == old @cars() + [car]
+
+  @entered.push(car)
+}
+
+pub fn Lane.leave(edit self) -> Car {
+  require not @is_empty()
+  claim [result] + @cars() == old @cars()
+
+  @gone += 1
+  @entered[@gone - 1]
+}
+
+// Lanes are lettered from A.
+pub fn letter(lane: Size) -> Text { "{Char(u8('A' + lane))}" }
+
+expect letter(0) == "A" and letter(5) == "F"

@@ -1,0 +1,178 @@
+// A shift at the buffer, and the moves that a controller can make in it. No other file can change a
+// Shift, so the claims here hold whatever the page does.
+import ./cars { Car, Option }
+import ./holds { Hold, is_held }
+import ./lanes { Lane }
+import ./spacing { Limits }
+
+// `breaches` are the limits that the car went over.
+pub data Release { car: Car, lane: Size, takt: Int, breaches: List<Option> }
+
+pub type Refusal =
+  | no_such_lane
+  | no_car_arrived
+  | lane_full
+  | lane_empty
+  | car_held
+  | breach_not_accepted
+  | can_still_move
+
+pub type Shift {
+  pub readonly limits: Limits,
+  pub readonly takt: Int,
+  // The cars that haven't entered a lane yet, in the order that they leave the paint shop.
+  pub readonly coming: List<Car>,
+  pub readonly lanes: List<Lane>,
+  pub readonly holds: List<Hold>,
+  // Every car on the assembly line. It begins with the `inherited` ones that the last shift sent.
+  pub readonly line: List<Car>,
+  pub readonly inherited: Size,
+  pub readonly releases: List<Release>,
+}
+  // Cars leave each lane in exactly the order that they entered it.
+  claim every at, lane in @lanes {
+    @releases.filter(it => it.lane == at).map(it => it.car) == lane.entered[..lane.gone]
+  }
+  // No car was held in the takt when it was released.
+  claim every it in @releases {
+    it.takt < @takt and not is_held(@holds, it.car.number, it.takt)
+  }
+  // The released cars follow the inherited ones on the line.
+  claim @line.size == @inherited + @releases.size
+  claim every at, it in @releases { @line[@inherited + at] == it.car }
+  // Each release has on record just the limits that it breached, counting every car sent before it.
+  claim every at, it in @releases {
+    it.breaches == spacing.breaches(@line[..@inherited + at], it.car, @limits)
+  }
+
+// How things stand when a controller takes over. Each lane's cars are listed front first.
+pub data Handover {
+  limits: Limits,
+  places: Size,
+  lanes: List<List<Car>>,
+  coming: List<Car> = [],
+  line: List<Car> = [],
+  holds: List<Hold> = [],
+  takt: Int = 1,
+}
+
+pub fn Shift.new(take handover: Handover) -> Shift {
+  require every cars in handover.lanes { cars.size <= handover.places }
+
+  Handover { limits, places, lanes: parked, coming, line, holds, takt } = take handover
+  lanes = parked.map(cars => Lane(places, cars))
+  Shift { limits, takt, coming, lanes, holds, inherited: line.size, line, releases: [] }
+}
+
+pub fn Shift.is_held(self, car: Car) -> Bool { is_held(@holds, car.number, @takt) }
+
+pub fn Shift.hold_on(self, car: Car) -> Hold? { holds.longest(@holds, car.number, @takt) }
+
+// The car that's waiting to be given a lane.
+pub fn Shift.arriving(self) -> read Car? {
+  car = try @coming.first()
+  if car.ready <= @takt { car } else { none }
+}
+
+pub fn Shift.can_park(self, lane: Size) -> Bool {
+  @arriving() is not none and lane < @lanes.size and @lanes[lane].free_places() > 0
+}
+
+pub fn Shift.can_release(self, lane: Size) -> Bool {
+  lane < @lanes.size and @lanes[lane].front() is some(car) and not @is_held(car)
+}
+
+pub fn Shift.is_over(self) -> Bool { @coming.is_empty() and @lanes.all(lane => lane.is_empty()) }
+
+// The line only stands still when there's nothing else to do, so nobody can stop it to dodge a
+// limit.
+pub fn Shift.must_wait(self) -> Bool {
+  for lane in 0..@lanes.size {
+    if @can_park(lane) or @can_release(lane) { return false }
+  }
+
+  not @is_over()
+}
+
+// The limits that this car would breach if it were the next to go.
+pub fn Shift.breaches(self, car: Car) -> List<Option> { spacing.breaches(@line, car, @limits) }
+
+// Moves the arriving car to the back of a lane.
+pub fn Shift.park(edit self, lane: Size) {
+  claim succeeds == old @can_park(lane)
+  claim if fails { identical(self, old self) }
+  claim if succeeds {
+    @lanes[lane].cars() == old @lanes[lane].cars() + [old @coming[0]]
+      and @coming == old @coming[1..]
+  }
+
+  claim @lanes.size == old @lanes.size
+  claim every at, other in old @lanes { at == lane or @lanes[at] == other }
+  claim @line == old @line and @takt == old @takt and @holds == old @holds
+
+  if lane >= @lanes.size { fail Refusal.no_such_lane }
+  if @arriving() is none { fail Refusal.no_car_arrived }
+  if @lanes[lane].free_places() == 0 { fail Refusal.lane_full }
+  @lanes[lane].enter(@coming.remove(0))
+}
+
+// Sends a lane's front car to assembly, which takes one takt. The caller has to name the limits
+// that it will breach, so a breach can't happen without having been worked out beforehand.
+pub fn Shift.release(edit self, lane: Size, accepted: [Option]) {
+  claim succeeds == old (@can_release(lane) and accepted == @breaches(@lanes[lane].cars()[0]))
+  claim if fails { identical(self, old self) }
+  claim if succeeds {
+    @line == old @line + [old @lanes[lane].cars()[0]]
+      and @lanes[lane].cars() == old @lanes[lane].cars()[1..]
+      and @takt == old @takt + 1
+  }
+
+  claim @lanes.size == old @lanes.size
+  claim every at, other in old @lanes { at == lane or @lanes[at] == other }
+  claim @coming == old @coming and @holds == old @holds
+
+  // Assembly is never handed a car whose parts are missing.
+  claim if succeeds {
+    every hold in @holds {
+      hold.number != @line[@line.size - 1].number
+        or old @takt < hold.from
+        or hold.until <= old @takt
+    }
+  }
+
+  if lane >= @lanes.size { fail Refusal.no_such_lane }
+  front = @lanes[lane].front() else fail Refusal.lane_empty
+  if @is_held(front) { fail Refusal.car_held }
+  breaches = @breaches(front)
+  if accepted != breaches { fail Refusal.breach_not_accepted }
+
+  car = @lanes[lane].leave()
+  @line.push(car)
+  @releases.push(Release { car, lane, takt: @takt, breaches })
+  @takt += 1
+}
+
+// Lets a takt go by without a car.
+pub fn Shift.wait(edit self) {
+  claim succeeds == old @must_wait()
+  claim identical(self, Shift { ..old self, takt: old @takt + Int(succeeds) })
+
+  if not @must_wait() { fail Refusal.can_still_move }
+  @takt += 1
+}
+
+// Holds a car from now on, for this many takts.
+pub fn Shift.hold(edit self, number: Int, takts: Size) {
+  claim every takt in @takt..@takt + takts { is_held(@holds, number, takt) }
+  claim identical(self, Shift { ..old self, holds: @holds })
+
+  @holds.push(Hold { number, part: :unnamed, from: @takt, until: @takt + takts })
+}
+
+// Ends a car's hold, since its parts have come.
+pub fn Shift.lift_hold(edit self, number: Int) {
+  claim not is_held(@holds, number, @takt)
+  claim identical(self, Shift { ..old self, holds: @holds })
+
+  @holds = holds.lifted(@holds, number, @takt)
+}
