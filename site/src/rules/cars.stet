@@ -1,4 +1,5 @@
 // What a car is, as far as sequencing cares.
+import json { Json }
 
 // Each option is fitted at a station of its own on the assembly line.
 pub table Option | label: Str {
@@ -7,6 +8,8 @@ pub table Option | label: Str {
   hybrid         | "Hybrid"
   leather        | "Leather"
 }
+
+pub Option is Json
 
 pub table Paint | label: Str | color: Literal {
   silver        | "Silver"   | "#b9c0c9"
