@@ -1,4 +1,5 @@
 // Small cars and limits that the rules' tests share.
+import random { Rng }
 import ./cars { Car, Option }
 import ./holds { Hold }
 import ./shift { Handover, Shift }
@@ -41,3 +42,23 @@ pub fn held(number: Int, from: Int = 0, until: Int = 99) -> Hold {
 }
 
 pub fn numbers(cars: [Car]) -> List<Int> { cars.map(car => car.number) }
+
+// A small, crowded shift that's thick with options and holds.
+pub fn random_board(seed: Int) -> Shift {
+  var rng = random.new(seed)
+  lanes = List.filled_by(rng.between(2, 3), at => random_cars(edit rng, rng.below(3), 11 + 10 * at))
+  var coming = random_cars(edit rng, rng.below(5), 91)
+  already_painted = rng.below(4)
+  for at, edit car in coming { car.ready = at + 2 - already_painted }
+
+  holds = rng.sample([11, 12, 21, 91, 92], 2).map(number => held(number, until: rng.below(5)))
+  Shift(Handover { limits, places: 2, lanes, coming, line: random_cars(edit rng, 4, 1), holds })
+}
+
+fn random_cars(edit rng: Rng, count: Size, first: Int) -> List<Car> {
+  List.filled_by(count, at => Car {
+    number: first + at,
+    options: Option.all.filter(_ => rng.chance(0.25)),
+    due: rng.below(8),
+  })
+}

@@ -1,0 +1,104 @@
+// Finds the breaches that no choice of moves can avoid.
+import ./cars { Car }
+import ./holds { is_held }
+import ./outlook
+import ./shift { Shift }
+import ./spacing
+
+// How many releases ahead the forecast looks.
+const horizon = 4
+
+// Whether the very next car has to breach a limit, however the arriving cars are parked first.
+pub fn is_breach_unavoidable(shift: Shift) -> Bool {
+  spec every_front_breaches = every at, lane in shift.lanes {
+    if shift.can_release(at) { not shift.breaches(lane.cars()[0]).is_empty() }
+  }
+
+  spec can_release = any at in 0..shift.lanes.size { shift.can_release(at) }
+  claim if result { can_release and every_front_breaches }
+
+  // Only an empty lane can bring another car to a front.
+  claim if can_release and every_front_breaches and not result {
+    any lane in shift.lanes { lane.is_empty() }
+  }
+
+  var can_go = false
+  for at, lane in shift.lanes {
+    if not shift.can_release(at) { continue }
+    if shift.breaches(lane.cars()[0]).is_empty() { return false }
+    can_go = true
+  }
+
+  can_go and not within_reach(shift).any(car => is_fit_to_go(shift, car))
+}
+
+fn is_fit_to_go(shift: Shift, car: Car) -> Bool {
+  car.ready <= shift.takt and not shift.is_held(car) and shift.breaches(car).is_empty()
+}
+
+// A car from the paint shop can get to the front of an empty lane, as long as the other lanes have
+// room for those that are ahead of it.
+fn within_reach(shift: Shift) -> [Car] {
+  empty = shift.lanes.first_where(lane => lane.is_empty()) else return []
+  room_elsewhere = shift.lanes.sum(lane => lane.free_places()) - empty.places
+  shift.coming[..min(room_elsewhere + 1, shift.coming.size)]
+}
+
+// Returns n if one of the next n cars is sure to breach a limit, as far as anyone knows yet.
+pub fn cars_until_breach(shift: Shift) -> Int? {
+  if is_breach_unavoidable(shift) { return 1 }
+
+  seen = outlook.known(shift)
+  for count in 2..=horizon {
+    var trial = Trial { line: seen.line, taken: List.filled(seen.lanes.size, 0), takt: seen.takt }
+    if not trial.might_stay_clean(seen, count) { return count }
+  }
+
+  none
+}
+
+// An order of releases that's being tried. `taken` counts the cars that have left each lane.
+type Trial { line: List<Car>, taken: List<Int>, takt: Int }
+
+// Tries every order for the next `count` cars. It doesn't try each way of parking, but supposes
+// that any painted car can come through a lane that has emptied. So it can miss a breach that's
+// certain, but never predicts one that isn't.
+fn Trial.might_stay_clean(edit self, shift: Shift, count: Int) -> Bool {
+  if count == 0 { return true }
+
+  var has_empty_lane = false, can_go = false
+  for at, lane in shift.lanes {
+    car = lane.cars().get(@taken[at]) else {
+      has_empty_lane = true
+      continue
+    }
+
+    if is_held(shift.holds, car.number, @takt) { continue }
+    can_go = true
+    @taken[at] += 1
+    is_clean = @might_follow(shift, car, count)
+    @taken[at] -= 1
+    if is_clean { return true }
+  }
+
+  // The line may stand still here, and there's no saying what could leave after that.
+  if not can_go { return true }
+
+  has_empty_lane
+    and shift.coming.any(car => @is_on_hand(shift, car) and @might_follow(shift, car, count))
+}
+
+fn Trial.is_on_hand(self, shift: Shift, car: Car) -> Bool {
+  car.ready <= @takt and not is_held(shift.holds, car.number, @takt) and not @line.has(car)
+}
+
+fn Trial.might_follow(edit self, shift: Shift, car: Car, count: Int) -> Bool {
+  if not spacing.breaches(@line, car, shift.limits).is_empty() { return false }
+
+  @line.push(car)
+  @takt += 1
+  is_clean = @might_stay_clean(shift, count - 1)
+  @takt -= 1
+  _ = @line.pop()
+  is_clean
+}

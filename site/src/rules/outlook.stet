@@ -1,0 +1,20 @@
+// What can be known of a shift from the controller's desk.
+import ./shift { Handover, Shift }
+import ./spacing { longest_run }
+
+// The paint shop announces its cars this many takts ahead.
+pub const notice_takts = 6
+
+// The shift without the cars and shortages that haven't been announced, so that advice can't cheat.
+// It also drops the history that no limit reaches back to, which makes it quick to copy.
+pub fn known(shift: Shift) -> Shift {
+  Shift(Handover {
+    limits: shift.limits,
+    places: shift.lanes.first()?.places else 0,
+    lanes: shift.lanes.map(lane => lane.cars()),
+    coming: shift.coming.filter(car => car.ready <= shift.takt + notice_takts),
+    line: shift.line[max(shift.line.size - longest_run, 0)..],
+    holds: shift.holds.filter(hold => hold.covers(hold.number, shift.takt)),
+    takt: shift.takt,
+  })
+}
