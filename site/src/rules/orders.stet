@@ -11,7 +11,7 @@ const first_number = 101
 const inherited_cars = 7
 
 // A car is on time until this many takts after its place in the plan.
-const slack = 3
+const slack = 4
 
 // The share of the buffer's places that are in use at the handover.
 const stock_percent = 60

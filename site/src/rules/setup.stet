@@ -5,9 +5,9 @@ import ./spacing { Limit, Limits }
 // The order books get harder through the day. `demand` is the chance that a car has an option where
 // the plan has room for one, and `batch` is how many cars the paint shop sorts by color at a time.
 pub table Roster | label: Str    | cars: Size | demand: F64 | batch: Size | shortages: Size {
-  early          | "Early shift" | 24         | 0.55        | 9           | 2
-  late           | "Late shift"  | 36         | 0.7         | 10          | 4
-  night          | "Night shift" | 48         | 0.85        | 12          | 6
+  early          | "Early shift" | 24         | 0.5         | 9           | 2
+  late           | "Late shift"  | 36         | 0.55        | 10          | 4
+  night          | "Night shift" | 48         | 0.62        | 12          | 6
 }
 
 pub const smallest_side = 2

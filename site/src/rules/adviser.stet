@@ -1,0 +1,107 @@
+// Looks a few takts ahead, and recommends where to park and what to release.
+import ./costs
+import ./moves { Move }
+import ./outlook
+import ./shift { Release, Shift }
+
+pub const takts_ahead = 6
+
+// How many of the most promising plans are followed further after each move.
+const beam_width = 24
+
+pub data Advice {
+  // The lane for the arriving car, if there's one that can be parked.
+  park: Size?,
+  // The cars to send, in order, once the arriving ones have been parked. There are none for the
+  // takts in which the line has to wait.
+  releases: List<Release>,
+  // What to do first. It's none once the shift is over.
+  next: Move?,
+}
+
+type Plan { shift: Shift, moves: List<Move> = [], cost: Int = 0 }
+
+pub fn advise(shift: Shift) -> Advice {
+  var seen = outlook.known(shift)
+  plan = best_plan(seen)
+  next = copy plan.moves.first()
+  some(:park(lane)) = next else return Advice { park: none, releases: plan.shift.releases, next }
+
+  // Planning afresh from after the parking gives the same release as the next advice will.
+  for move in plan.moves {
+    if move is not :park(_) { break }
+    make(move, edit seen)
+  }
+
+  Advice { park: lane, releases: best_plan(seen).shift.releases, next }
+}
+
+// Makes the move that `advise` puts first. Returns false if the shift is over.
+pub fn take_turn(edit shift: Shift) -> ignorable Bool {
+  move = best_plan(outlook.known(shift)).moves.first() else return false
+  make(move, edit shift)
+  true
+}
+
+// A beam search. In each takt it parks all that it can, and then releases or waits.
+fn best_plan(shift: Shift) -> Plan {
+  var beam: List<Plan> = [Plan { shift }]
+  for _ in 0..takts_ahead {
+    while beam.any(plan => not parks(plan.shift).is_empty()) {
+      beam = extend(beam, shift.takt, parks)
+    }
+
+    beam = extend(beam, shift.takt, departures)
+  }
+
+  beam[0]
+}
+
+// Follows each plan with each of its choices, and keeps the cheapest, best first.
+fn extend(beam: [Plan], start: Int, choices: fn(Shift) -> List<Move>) -> List<Plan> {
+  var longer = List<Plan>()
+  for plan in beam {
+    moves = choices(plan.shift)
+    if moves.is_empty() { longer.push(plan) }
+    for move in moves {
+      var shift = copy plan.shift
+      make(move, edit shift)
+      longer.push(Plan { cost: costs.cost(shift, start), shift, moves: plan.moves + [move] })
+    }
+  }
+
+  longer.sort_by(plan => plan.cost)
+  longer.truncate(beam_width)
+  longer
+}
+
+fn parks(shift: Shift) -> List<Move> {
+  // Empty lanes are all alike, so one stands for the rest.
+  first_empty = shift.lanes.find_where(lane => lane.is_empty())
+  var moves = List<Move>()
+  for at, lane in shift.lanes {
+    if shift.can_park(at) and (not lane.is_empty() or at == first_empty) { moves.push(:park(at)) }
+  }
+
+  moves
+}
+
+// A breach is only considered if no front car can leave without one.
+fn departures(shift: Shift) -> List<Move> {
+  var clean = List<Move>(), breaching = List<Move>()
+  for at, lane in shift.lanes {
+    if not shift.can_release(at) { continue }
+    breaches = shift.breaches(lane.cars()[0])
+    if breaches.is_empty() {
+      clean.push(:release(at, []))
+    } else {
+      breaching.push(:release(at, breaches))
+    }
+  }
+
+  if not clean.is_empty() { clean } else if shift.must_wait() { [:wait] } else { breaching }
+}
+
+fn make(move: Move, edit shift: Shift) {
+  move.make(edit shift) catch _ { panic("the adviser chose a move that the rules refuse") }
+}

@@ -1,0 +1,71 @@
+import ./cars { Car }
+import ./orders
+import ./samples { board, held, numbers, random_board }
+import ./setup { Setup }
+import ./shift { Handover }
+
+fn planned(shift: Shift) -> List<Int> { advise(shift).releases.map(it => it.car.number) }
+
+test "it looks past the next car" {
+  // Both fronts can go now, but sending the plain car first would leave two leather ones in a row.
+  expect planned(board(["-", "l", "l"]))[1] == 11
+  expect planned(board(["- -", "s", "s"])) == [21, 11, 12, 31]
+}
+
+test "it doesn't park behind a held car, or put one in the way" {
+  expect advise(board(["-", "-"], coming: "-", holds: [held(11)])).park == 1
+  expect advise(board(["-", "-"], coming: "- - - -", holds: [held(21), held(91)])).park == 1
+}
+
+test "it parks a car where it can get round a breach" {
+  advice = advise(board(["l", ""], line: "l", coming: "-"))
+  expect advice.park == 1 and advice.releases.map(it => it.car.number) == [91, 11]
+}
+
+test "of two cars that can go, it sends the one that's due" {
+  lanes: List<List<Car>> = [[Car { number: 1, due: 9 }], [Car { number: 2, due: 1 }]]
+  expect planned(Shift(Handover { limits: samples.limits, places: 2, lanes })) == [2, 1]
+}
+
+test "it knows nothing of shortages that haven't been announced" (seed: Int) {
+  shift = random_board(seed)
+  var troubled = Handover {
+    limits: shift.limits,
+    places: 2,
+    lanes: shift.lanes.map(lane => lane.cars()),
+    coming: shift.coming + [Car { number: 99, ready: 8 }],
+    line: shift.line,
+    holds: shift.holds + [held(11, from: 2), held(21, from: 3)],
+  }
+
+  expect advise(Shift(troubled)) == advise(shift)
+}
+
+test "following the advice finishes any shift, with no breach that another lane would have avoided" (
+  setup: Setup,
+) {
+  set_time_limit(120s)
+  var shift = orders.begin_shift(Setup { ..setup, roster: :early })
+  for _ in 0..200 {
+    move = advise(shift).next else break
+    if move is :release(_, accepted) and not accepted.is_empty() {
+      for lane in 0..shift.lanes.size {
+        var other = copy shift
+        expect other.release(lane, []) fails _
+      }
+    }
+
+    move.make(edit shift)
+  }
+
+  expect shift.is_over() and shift.releases.size == 24
+}
+
+test "the recommended release stays the same once the recommended parking is done" {
+  var shift = orders.begin_shift(Setup {})
+  while not shift.is_over() {
+    before = advise(shift)
+    take_turn(edit shift)
+    if before.park is not none { expect advise(shift).releases == before.releases }
+  }
+}
