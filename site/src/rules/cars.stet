@@ -14,7 +14,7 @@ pub Option is Json
 pub table Paint | label: Str | color: Literal {
   silver        | "Silver"   | "#b9c0c9"
   white         | "White"    | "#f4f2ec"
-  black         | "Black"    | "#2e333c"
+  graphite      | "Graphite" | "#59616e"
   blue          | "Blue"     | "#2f5fa8"
   red           | "Red"      | "#b3302f"
   green         | "Green"    | "#4d7a66"

@@ -1,0 +1,50 @@
+.buffer {
+  --slot: calc(100% / var(--places));
+  display: grid;
+  gap: 4px;
+  padding: 8px;
+}
+
+.lane {
+  display: grid;
+  grid-template-columns: 64px 1fr 168px;
+  height: 66px;
+  border-radius: 8px;
+  background: var(--asphalt);
+}
+
+.track {
+  position: relative;
+  overflow: hidden;
+  background: linear-gradient(to right, #ffffff17 1px, transparent 1px) 0 50% / var(--slot) 60% repeat-x;
+}
+
+.track > li {
+  position: absolute;
+  inset: 0 calc(var(--place) * var(--slot)) 0 auto;
+  display: grid;
+  place-items: center;
+  width: var(--slot);
+  padding-top: 3px;
+  transition: right 0.5s ease;
+  animation: drive-in 0.6s ease-out;
+}
+
+.track > .trapped,
+.track > .held {
+  background: repeating-linear-gradient(135deg, #ffd23f14 0 8px, transparent 8px 16px);
+}
+
+/* A held car has a barrier across its nose. */
+.track > .held::after {
+  content: "";
+  position: absolute;
+  inset: 4px 1px 4px auto;
+  width: 6px;
+  border-radius: 3px;
+  background: var(--hazard);
+}
+
+@keyframes drive-in {
+  from { right: 100% }
+}

@@ -1,0 +1,35 @@
+.paint-shop { padding-bottom: 4px }
+
+header {
+  display: flex;
+  gap: 12px;
+  align-items: baseline;
+  justify-content: space-between;
+}
+
+header p {
+  margin: 0;
+  color: var(--faint);
+  font-size: 12px;
+}
+
+.queue {
+  --heading: 180deg;
+  position: relative;
+  height: 72px;
+  overflow: hidden;
+  mask-image: linear-gradient(to left, transparent, #000 50px);
+}
+
+.queue > li {
+  position: absolute;
+  top: 4px;
+  left: calc(var(--place) * 124px);
+  display: grid;
+  place-items: center;
+  width: 116px;
+  height: 66px;
+  transition: left 0.45s ease, opacity 0.45s;
+}
+
+.wet { opacity: 0.55 }
