@@ -1,14 +1,18 @@
 // A board of first-in, first-out lanes between a car plant's paint shop and its assembly line.
+import widgets/toasts
 import ./views/buffer { Buffer }
+import ./views/carrying { CarriedCar }
 import ./views/paint_shop { PaintShop }
 
 view Page() {
-  <div class="hall dark">
+  <div class="hall dark" on.keydown.escape={carrying.let_go()}>
     <main>
       <div class="floor">
         <PaintShop/>
         <Buffer/>
       </div>
     </main>
+    <CarriedCar/>
+    <toasts.ToastList/>
   </div>
 }

@@ -1,8 +1,37 @@
 // The shift that's being worked, which is saved in the browser after every move.
 import storage
-import ./rules/moves { Logbook, read_logbook }
+import widgets/toasts
+import ./rules/lanes { letter }
+import ./rules/moves { Logbook, Move, read_logbook }
+import ./rules/shift { Refusal }
 
 live store = storage.slot("shift", Logbook {}, from_text: read_logbook)
 
 pub live setup = @store.value.setup
 pub live shift = @store.value.replay() catch _ { panic("a logbook is checked before it's kept") }
+
+// Saves the move if the rules allow it, and fails if they don't.
+fn make(move: Move) {
+  logbook = Logbook { setup: @setup, moves: @store.value.moves + [move] }
+  _ = logbook.replay()
+  @store.set(logbook)
+}
+
+pub fn park(lane: Size) {
+  make(:park(lane)) catch refusal { explain(refusal, lane) }
+}
+
+fn explain(refusal: Refusal, lane: Size) {
+  name = "Lane {letter(lane)}"
+  words = match refusal {
+    :no_such_lane => "{name} isn't part of this buffer."
+    :no_car_arrived => "No car is at the gate."
+    :lane_full => "{name} is full."
+    :lane_empty => "{name} is empty."
+    :car_held => "{name}'s front car is held for missing parts."
+    :breach_not_accepted => "{name}'s front car would breach a limit."
+    :can_still_move => "The line only waits when no car can move."
+  }
+
+  toasts.show(words, kind: :warning, duration: 3s)
+}

@@ -13,6 +13,40 @@
   background: var(--asphalt);
 }
 
+.lane.target { box-shadow: 0 0 0 2px var(--ink); background: #303a4a }
+.lane.closed { opacity: 0.45 }
+.lane.closed.target { box-shadow: 0 0 0 2px var(--breach) }
+
+.entry {
+  position: relative;
+  display: grid;
+  place-content: center;
+  justify-items: center;
+  margin: 4px;
+  border: 1px solid #4a5567;
+  border-radius: 6px;
+  line-height: 1.15;
+  cursor: pointer;
+}
+
+.entry b { font-size: 20px }
+
+.entry small {
+  display: flex;
+  align-items: center;
+  color: var(--faint);
+  font-size: 11px;
+}
+
+.entry:hover { background: #ffffff14 }
+
+.entry[aria-disabled="true"] {
+  border-color: transparent;
+  background: none;
+  opacity: 0.55;
+  cursor: default;
+}
+
 .track {
   position: relative;
   overflow: hidden;

@@ -1,8 +1,10 @@
 // The waiting lanes. Cars drive in at one end, and are released from the other.
+import icons { Icon }
 import ../rules/alerts
 import ../rules/lanes { letter }
 import ../session
 import ./car { WaitingCar }
+import ./carrying
 
 pub view Buffer() {
   <section class="panel buffer" aria-label="Lanes" style.--places={session.setup.places}>
@@ -11,8 +13,27 @@ pub view Buffer() {
 }
 
 view LaneRow(lane: Size) {
-  <div class="lane" id="lane-{letter(lane)}">
-    <span class="entry">{letter(lane)}</span>
+  live can_park = session.shift.can_park(lane)
+
+  <div
+    class="lane"
+    id="lane-{letter(lane)}"
+    class.target={carrying.target == lane}
+    class.closed={carrying.is_carrying and not @can_park}
+  >
+    <button
+      class="plain entry"
+      aria-label="Park in lane {letter(lane)}"
+      aria-disabled={not @can_park}
+      on.click={session.park(lane)}
+    >
+      <b>{letter(lane)}</b>
+      if session.shift.lanes.get(lane)?.free_places() == 0 {
+        <small>"Full"</small>
+      } else {
+        <small>"Park" <Icon name={icons.chevron_right}/></small>
+      }
+    </button>
     <ol class="bare track" aria-label="Lane {letter(lane)}, front first">
       for place, it in alerts.in_lane(session.shift, lane) key it.car.number {
         <li class.held={it.hold is not none} class.trapped={it.is_trapped} style.--place={place}>

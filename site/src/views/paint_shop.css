@@ -33,3 +33,19 @@ header p {
 }
 
 .wet { opacity: 0.55 }
+
+.hint {
+  margin-right: auto;
+  color: var(--ink);
+}
+
+.arriving {
+  border: 1.5px dashed var(--ink);
+  border-radius: 10px;
+  background: #ffffff12;
+  cursor: grab;
+  touch-action: none;
+  user-select: none;
+}
+
+.lifted { opacity: 0.3 }

@@ -3,6 +3,7 @@ import ../rules/alerts
 import ../rules/outlook { notice_takts }
 import ../session
 import ./car { WaitingCar }
+import ./carrying
 
 pub view PaintShop() {
   live takt = session.shift.takt
@@ -13,11 +14,19 @@ pub view PaintShop() {
   <section class="panel paint-shop" aria-labelledby="paint-shop">
     <header>
       <h2 id="paint-shop">"Paint shop"</h2>
+      if @painted > 0 { <p class="hint">"Drag the first car into a lane"</p> }
       <p>"{@painted} at the gate, {@coming.size - @painted} still in paint"</p>
     </header>
     <ol class="bare queue">
       for place, it in @announced key it.car.number {
-        <li class.wet={it.car.ready > @takt} style.--place={place}>
+        is_arriving = place == 0 and it.car.ready <= @takt
+        <li
+          class.wet={it.car.ready > @takt}
+          class.arriving={is_arriving}
+          class.lifted={is_arriving and carrying.is_carrying}
+          style.--place={place}
+          on.pointerdown={if is_arriving { carrying.pick_up(it.car.number, event.handle) }}
+        >
           <WaitingCar standing={it} takt={@takt}/>
         </li>
       }
