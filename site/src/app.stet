@@ -1,5 +1,6 @@
 // A board of first-in, first-out lanes between a car plant's paint shop and its assembly line.
 import widgets/toasts
+import ./views/breach_dialog { BreachDialog }
 import ./views/buffer { Buffer }
 import ./views/carrying { CarriedCar }
 import ./views/paint_shop { PaintShop }
@@ -13,6 +14,7 @@ view Page() {
       </div>
     </main>
     <CarriedCar/>
+    <BreachDialog/>
     <toasts.ToastList/>
   </div>
 }

@@ -1,4 +1,15 @@
-// Steps and readings that the page tests share.
+// Steps and readings that the page tests share. Most of them work the first shift, which starts
+// like this, with each car's options as initials. Their answers were worked out by hand from it.
+//
+//     line      101 l, 102 sth, 103, 104, 105 hl, 106 st, 107 l
+//     lane A    108 h (held until takt 5), 115 th, 125 h
+//     lane B    112, 109, 122 tl
+//     lane C    113 shl, 111 t
+//     lane D    110 shl, 116 l
+//     lane E    114, 117
+//     coming    123 s, 119 s (held in takts 10 to 19), 120 h, 121, 124, 118 l, 126 tl, and five more
+//
+// A car is due in the takt that's 103 less than its number.
 import json
 import test_tabs { BrowserTab, css, open_tab }
 import ./rules/moves { Logbook, Move }
@@ -18,3 +29,7 @@ pub fn lane(tab: BrowserTab, letter: Str) -> Text {
 }
 
 pub fn toasts_say(tab: BrowserTab, words: Str) -> Bool { tab.has_text(css(".toasts"), words) }
+
+pub fn release(tab: BrowserTab, letters: Str) {
+  for letter in letters.words() { tab.click("Release from lane {letter}") }
+}

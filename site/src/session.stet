@@ -1,11 +1,18 @@
 // The shift that's being worked, which is saved in the browser after every move.
 import storage
 import widgets/toasts
+import ./rules/cars { Car, Option }
 import ./rules/lanes { letter }
 import ./rules/moves { Logbook, Move, read_logbook }
 import ./rules/shift { Refusal }
 
-live store = storage.slot("shift", Logbook {}, from_text: read_logbook)
+// A release that would breach these limits, and is waiting for the controller's answer.
+pub data Warning { lane: Size, car: Car, breaches: List<Option> }
+
+pub var warning: Warning? = none
+
+live store =
+  storage.slot("shift", Logbook {}, from_text: read_logbook, on.outside_change: @warning = none)
 
 pub live setup = @store.value.setup
 pub live shift = @store.value.replay() catch _ { panic("a logbook is checked before it's kept") }
@@ -20,6 +27,23 @@ fn make(move: Move) {
 pub fn park(lane: Size) {
   make(:park(lane)) catch refusal { explain(refusal, lane) }
 }
+
+// The rules refuse a release whose breaches aren't named. None are named here, so a car that would
+// breach a limit stays where it is, and the warning goes up.
+pub fn ask_to_release(lane: Size) {
+  make(:release(lane, [])) catch refusal {
+    if refusal != :breach_not_accepted { return explain(refusal, lane) }
+    car = @shift.lanes[lane].cars()[0]
+    @warning = Warning { lane, car, breaches: @shift.breaches(car) }
+  }
+}
+
+pub fn accept_breach() {
+  shown = replace(edit @warning, none) else return
+  make(:release(shown.lane, shown.breaches)) catch refusal { explain(refusal, shown.lane) }
+}
+
+pub fn keep_back() { @warning = none }
 
 fn explain(refusal: Refusal, lane: Size) {
   name = "Lane {letter(lane)}"

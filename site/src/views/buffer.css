@@ -7,7 +7,7 @@
 
 .lane {
   display: grid;
-  grid-template-columns: 64px 1fr 168px;
+  grid-template-columns: 64px 1fr 152px;
   height: 66px;
   border-radius: 8px;
   background: var(--asphalt);
@@ -77,6 +77,16 @@
   width: 6px;
   border-radius: 3px;
   background: var(--hazard);
+}
+
+.track > .leaving {
+  --place: -1;
+  padding: 0 0 13px;
+  animation: drive-off 0.5s ease;
+}
+
+@keyframes drive-off {
+  from { right: 0 }
 }
 
 @keyframes drive-in {

@@ -3,8 +3,9 @@ import icons { Icon }
 import ../rules/alerts
 import ../rules/lanes { letter }
 import ../session
-import ./car { WaitingCar }
+import ./car { CarWithOptions, WaitingCar }
 import ./carrying
+import ./signal { Signal }
 
 pub view Buffer() {
   <section class="panel buffer" aria-label="Lanes" style.--places={session.setup.places}>
@@ -40,6 +41,13 @@ view LaneRow(lane: Size) {
           <WaitingCar standing={it} takt={session.shift.takt}/>
         </li>
       }
+      // The car that has just been released is seen driving off.
+      if session.shift.releases.last() is some(release) and release.lane == lane {
+        <li class="leaving" key={release.car.number} aria-hidden="true">
+          <CarWithOptions car={release.car}/>
+        </li>
+      }
     </ol>
+    <Signal lane={lane}/>
   </div>
 }

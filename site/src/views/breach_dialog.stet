@@ -1,0 +1,69 @@
+// Shows a breach before the release that would cause it, and asks whether to go ahead.
+import widgets/dialog
+import ../rules/cars { Car, Option }
+import ../rules/forecast
+import ../rules/lanes { letter }
+import ../rules/shift { Shift }
+import ../session
+import ./car { CarArt, OptionBadge }
+
+pub view BreachDialog() {
+  warning = session.warning else return
+  is_unavoidable = forecast.is_breach_unavoidable(session.shift)
+
+  <dialog.AlertDialog aria-labelledby="breach-title" on.close={session.keep_back()}>
+    <h2 id="breach-title">
+      if is_unavoidable { "A breach can't be avoided" } else { "This breach can be avoided" }
+    </h2>
+    <p class="way-out">
+      if is_unavoidable {
+        "Every car that can leave now would breach a limit."
+      } else {
+        {way_out(session.shift)}
+      }
+    </p>
+    for option in warning.breaches { <CrowdedRun car={warning.car} option={option}/> }
+    <footer>
+      <button type="button" autofocus on.click={session.keep_back()}>"Keep it back"</button>
+      <button type="button" class="danger" on.click={session.accept_breach()}>
+        "Release {warning.car.number} anyway"
+      </button>
+    </footer>
+  </dialog.AlertDialog>
+}
+
+fn way_out(shift: Shift) -> Text {
+  for at, lane in shift.lanes {
+    car = lane.front() else continue
+    if shift.can_release(at) and shift.breaches(car).is_empty() {
+      return "Car {car.number} in lane {letter(at)} could leave within every limit."
+    }
+  }
+
+  "A car at the gate could go through an empty lane, and leave within every limit."
+}
+
+// The run that this car would end, with the cars that need the station picked out.
+view CrowdedRun(car: Car, option: Option) {
+  live limit = session.shift.limits.of(option)
+  live line = session.shift.line + [car]
+  live run: List<Car> = @line[max(@line.size - @limit.run, 0)..]
+
+  <figure data-option={option.name}>
+    <figcaption>
+      <OptionBadge option={option}/>
+      <b>"{option.label}: {@run.count(it => it.has(option))} in a run of {@run.size}. "</b>
+      "The limit is {@limit.most} in {@limit.run}."
+    </figcaption>
+    <ol class="bare">
+      for it in @run {
+        <li class.needs={it.has(option)}>
+          <CarArt car={it}/>
+          <span>
+            "{it.number}" if it.has(option) { <OptionBadge option={option}/> }
+          </span>
+        </li>
+      }
+    </ol>
+  </figure>
+}

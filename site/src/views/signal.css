@@ -1,0 +1,36 @@
+.signal {
+  --lamp: var(--clear);
+  --badge: 17px;
+  position: relative;
+  display: grid;
+  gap: 2px;
+  align-content: center;
+  margin: 4px;
+  padding: 0 10px;
+  border: 1px solid color-mix(in srgb, var(--lamp) 45%, transparent);
+  border-radius: 6px;
+  background: color-mix(in srgb, var(--lamp) 10%, transparent);
+  text-align: start;
+  cursor: pointer;
+}
+
+.signal:hover { background: color-mix(in srgb, var(--lamp) 22%, transparent) }
+.signal.breach { --lamp: var(--breach) }
+
+.signal.held,
+.signal.idle {
+  --lamp: var(--held);
+  border-color: transparent;
+  background: none;
+  cursor: default;
+}
+
+b,
+small {
+  display: flex;
+  gap: 4px;
+  align-items: center;
+}
+
+b { color: var(--lamp) }
+small { color: var(--faint); font-size: 12px; line-height: 17px }
