@@ -1,5 +1,6 @@
 // A board of first-in, first-out lanes between a car plant's paint shop and its assembly line.
 import widgets/toasts
+import ./views/assembly { Assembly }
 import ./views/breach_dialog { BreachDialog }
 import ./views/buffer { Buffer }
 import ./views/carrying { CarriedCar }
@@ -11,6 +12,7 @@ view Page() {
       <div class="floor">
         <PaintShop/>
         <Buffer/>
+        <Assembly/>
       </div>
     </main>
     <CarriedCar/>
