@@ -52,6 +52,28 @@ body,
   text-transform: uppercase;
 }
 
+/* The move that the adviser recommends. */
+.advised { box-shadow: 0 0 0 2px var(--advice), 0 0 14px #5cc8ff55 }
+
+.advised::before {
+  content: "Advised";
+  position: absolute;
+  top: -8px;
+  right: 3px;
+  padding: 0 5px;
+  border-radius: 4px;
+  background: var(--advice);
+  color: #04202e;
+  font-size: 10px;
+  font-weight: 700;
+  line-height: 13px;
+}
+
+dialog {
+  border-color: var(--edge);
+  background: var(--panel);
+}
+
 .bare {
   margin: 0;
   padding: 0;

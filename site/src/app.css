@@ -5,7 +5,14 @@
   outline: none;
 }
 
-.floor {
+main {
+  display: grid;
+  grid-template-columns: minmax(0, 1fr) 312px;
+  gap: 8px;
+}
+
+.floor,
+aside {
   display: grid;
   gap: 8px;
   align-content: start;

@@ -1,5 +1,7 @@
 // A board of first-in, first-out lanes between a car plant's paint shop and its assembly line.
 import widgets/toasts
+import ./views/advice_panel { AdvicePanel }
+import ./views/notice { Notice }
 import ./views/assembly { Assembly }
 import ./views/breach_dialog { BreachDialog }
 import ./views/buffer { Buffer }
@@ -12,8 +14,10 @@ view Page() {
       <div class="floor">
         <PaintShop/>
         <Buffer/>
+        <Notice/>
         <Assembly/>
       </div>
+      <aside><AdvicePanel/></aside>
     </main>
     <CarriedCar/>
     <BreachDialog/>

@@ -45,7 +45,11 @@ pub fn accept_breach() {
 
 pub fn keep_back() { @warning = none }
 
-fn explain(refusal: Refusal, lane: Size) {
+pub fn wait() {
+  make(:wait) catch refusal { explain(refusal) }
+}
+
+fn explain(refusal: Refusal, lane: Size = 0) {
   name = "Lane {letter(lane)}"
   words = match refusal {
     :no_such_lane => "{name} isn't part of this buffer."

@@ -11,12 +11,12 @@ const beam_width = 24
 
 pub data Advice {
   // The lane for the arriving car, if there's one that can be parked.
-  park: Size?,
+  park: Size? = none,
   // The cars to send, in order, once the arriving ones have been parked. There are none for the
   // takts in which the line has to wait.
-  releases: List<Release>,
+  releases: List<Release> = [],
   // What to do first. It's none once the shift is over.
-  next: Move?,
+  next: Move? = none,
 }
 
 type Plan { shift: Shift, moves: List<Move> = [], cost: Int = 0 }
@@ -25,7 +25,7 @@ pub fn advise(shift: Shift) -> Advice {
   var seen = outlook.known(shift)
   plan = best_plan(seen)
   next = copy plan.moves.first()
-  some(:park(lane)) = next else return Advice { park: none, releases: plan.shift.releases, next }
+  some(:park(lane)) = next else return Advice { releases: plan.shift.releases, next }
 
   // Planning afresh from after the parking gives the same release as the next advice will.
   for move in plan.moves {

@@ -1,6 +1,6 @@
 // How hard each station on the assembly line is being worked.
 import ./cars { Car, Option }
-import ./spacing { Limit }
+import ./spacing { Limit, Limits }
 
 pub type Strain = free | full | overloaded
 
@@ -33,7 +33,7 @@ pub fn Station.strain(self) -> Strain {
 
 // For each car on the line, whether it's in a stretch that's over the limit. A stretch goes from
 // the first of the cars that are too close together to the last of them.
-pub fn crowded(line: [Car], option: Option, limit: Limit) -> List<Bool> {
+fn crowded(line: [Car], option: Option, limit: Limit) -> List<Bool> {
   var marks = List.filled(line.size, false)
   for last, car in line {
     if not car.has(option) or not spacing.is_full(line[..last], option, limit) { continue }
@@ -43,4 +43,10 @@ pub fn crowded(line: [Car], option: Option, limit: Limit) -> List<Bool> {
   }
 
   marks
+}
+
+// For each car on the line, the stations at which it's in such a stretch.
+pub fn crowded_at(line: [Car], limits: Limits) -> List<List<Option>> {
+  marks = Option.all.map(option => crowded(line, option, limits.of(option)))
+  List.filled_by(line.size, at => Option.all.filter(option => marks[Int(option)][at]))
 }

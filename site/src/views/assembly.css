@@ -78,9 +78,28 @@ h2 { height: var(--head) }
   background: linear-gradient(#ffffff1c, #ffffff1c) center / 100% 1px no-repeat;
 }
 
+.cell.foreseen { background: repeating-linear-gradient(135deg, #ff707088 0 3px, transparent 3px 7px) padding-box }
 .cell.crowded { background: color-mix(in srgb, var(--breach) 55%, transparent) padding-box }
 
+.planned { background: color-mix(in srgb, var(--advice) 8%, transparent) }
+.planned b { color: var(--advice) }
+.planned .cell > :global(.option) { opacity: 0.6 }
+.sent + .planned { box-shadow: inset 2px 0 var(--advice) }
 .latest { animation: arrive 0.6s ease-out }
+
+.latest::before,
+.sent + .planned::before {
+  position: absolute;
+  z-index: 1;
+  top: 0;
+  font-size: 10px;
+  font-weight: 700;
+  line-height: 14px;
+  white-space: nowrap;
+}
+
+.latest::before { content: "← Sent"; right: 6px; color: var(--faint) }
+.sent + .planned::before { content: "Adviser's plan →"; left: 8px; color: var(--advice) }
 
 @keyframes arrive {
   from { background: #ffffff30 }

@@ -1,4 +1,5 @@
 // The assembly line, drawn with a column for each car and a row for each station.
+import ../advice
 import ../rules/cars { Car, Option }
 import ../rules/stations { Station }
 import ../session
@@ -7,7 +8,9 @@ import ./car { CarArt, OptionBadge }
 pub view Assembly() {
   live line = session.shift.line
   live limits = session.shift.limits
-  live crowded = Option.all.map(option => stations.crowded(@line, option, @limits.of(option)))
+  live with_plan = @line + advice.plan.map(it => it.car)
+  live crowded = stations.crowded_at(@line, @limits)
+  live crowded_by_plan = stations.crowded_at(@with_plan, @limits)
 
   <section class="panel assembly" aria-labelledby="assembly">
     <div class="stations">
@@ -18,13 +21,13 @@ pub view Assembly() {
     </div>
     <div class="scroller" tabindex="0" role="group" aria-label="Cars on the line, oldest first">
       <ol class="bare belt">
-        for at, car in @line {
+        for at, car in @with_plan {
           <li
-            class="sent"
+            class={if at < @line.size { "sent" } else { "planned" }}
             class.inherited={at < session.shift.inherited}
             class.latest={at == @line.size - 1}
           >
-            <Column car={car} crowded={Option.all.filter(option => @crowded[Int(option)][at])}/>
+            <Column car={car} crowded={@crowded.get(at) else []} foreseen={@crowded_by_plan[at]}/>
           </li>
         }
       </ol>
@@ -47,11 +50,17 @@ view StationRow(station: Station) {
   </div>
 }
 
-// `crowded` has the stations at which this car is in a stretch that's over the limit.
-view Column(car: Car, crowded: List<Option>) {
+// `crowded` has the stations at which this car is in a stretch that's over the limit, and
+// `foreseen` those at which it will be if the plan is followed.
+view Column(car: Car, crowded: [Option], foreseen: [Option]) {
   <div class="head"><CarArt car={car}/><b>"{car.number}"</b></div>
   for option in Option.all {
-    <div class="cell" data-option={option.name} class.crowded={crowded.has(option)}>
+    <div
+      class="cell"
+      data-option={option.name}
+      class.crowded={crowded.has(option)}
+      class.foreseen={foreseen.has(option)}
+    >
       if car.has(option) { <OptionBadge option={option}/> }
     </div>
   }

@@ -1,5 +1,6 @@
 // The waiting lanes. Cars drive in at one end, and are released from the other.
 import icons { Icon }
+import ../advice
 import ../rules/alerts
 import ../rules/lanes { letter }
 import ../session
@@ -24,6 +25,7 @@ view LaneRow(lane: Size) {
   >
     <button
       class="plain entry"
+      class.advised={advice.park == lane}
       aria-label="Park in lane {letter(lane)}"
       aria-disabled={not @can_park}
       on.click={session.park(lane)}

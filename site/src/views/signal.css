@@ -22,6 +22,7 @@
   --lamp: var(--held);
   border-color: transparent;
   background: none;
+  opacity: 1;
   cursor: default;
 }
 

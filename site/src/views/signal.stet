@@ -1,5 +1,6 @@
 // The button at the front of a lane, which says what releasing its car would do.
 import icons { Icon }
+import ../advice
 import ../rules/cars { Option }
 import ../rules/holds { Hold }
 import ../rules/lanes { letter }
@@ -19,6 +20,7 @@ pub view Signal(lane: Size) {
 view ReleaseButton(lane: Size, breaches: List<Option>, hold: Hold?) {
   <button
     class="plain signal"
+    class.advised={hold is none and advice.release?.lane == lane}
     class.held={hold is not none}
     class.breach={hold is none and not breaches.is_empty()}
     aria-label="Release from lane {letter(lane)}"

@@ -1,0 +1,55 @@
+import test_tabs { BrowserTab, css, open_tab }
+import ./desk { lane, open_shift, release }
+import ./rules/setup { Setup }
+
+with test_tabs
+
+// This starts with the held 108 in lane A and 112 in lane B. Then come 113 and 110, which both have
+// a sunroof and leather.
+const cramped = Setup { lanes: 2, places: 2 }
+
+fn notice(tab: BrowserTab) -> Text { tab.texts(css(".notice span")).join("") }
+
+test "the panel, the lanes and the line all show the same advice, and the button follows it" {
+  tab = open_tab("/")
+  expect tab.texts(css(".step b")) == ["Park 123 in lane B", "Release 112 from lane B"]
+  expect tab.count(css("#lane-B .advised")) == 2 and tab.count(css(".advised")) == 2
+  expect tab.texts(css(".planned b"))[0] == "112" and tab.count(css(".planned")) == 6
+
+  tab.click("Follow advice")
+  expect lane(tab, "B") == "112 109 122 123"
+  expect tab.texts(css(".step b")) == ["Nothing to park", "Release 112 from lane B"]
+  tab.click("Follow advice")
+  expect tab.texts(css(".latest b")) == ["112"]
+}
+
+test "an unavoidable breach is forecast, then announced, and still asked about" {
+  tab = open_shift(cramped, [:release(1, []), :park(1), :park(1)])
+  expect notice(tab)
+    == "Breach ahead. As things stand, one of the next 2 cars has to go over a limit."
+  expect tab.texts(css("li:has([data-option=leather].foreseen) b"))[..2] == ["113", "110"]
+  expect tab.count(css(".crowded")) == 0
+
+  release(tab, "B")
+  expect notice(tab) == "Unavoidable breach. Every car that can leave now is over a limit."
+  for _ in 0..2 { tab.click("Follow advice") }
+  expect tab.is_visible("A breach can't be avoided")
+  expect tab.texts(css(".latest b")) == ["113"]
+}
+
+test "the line can wait only when every front is held and the gate is clear" {
+  tab = open_shift(cramped, [:hold(112)])
+  expect not tab.is_visible("Wait a takt")
+  tab.click("Park in lane A")
+  expect tab.texts(css(".step b")) == ["Nothing to park", "Nothing to release"]
+  tab.click("Wait a takt")
+  expect tab.texts(css(".held .flag")) == ["Held 3", "Held 5"]
+}
+
+test "advice can be switched off, but the warnings stay" {
+  tab = open_shift(cramped, [:release(1, []), :park(1), :park(1)])
+  tab.click("Show advice")
+  tab.reload()
+  expect tab.count(css(".advised, .planned, .step")) == 0
+  expect notice(tab).starts_with("Breach ahead.")
+}
