@@ -18,3 +18,9 @@ aside {
   align-content: start;
   min-width: 0;
 }
+
+/* The floor sets the height, and a long list of alerts scrolls. */
+aside {
+  grid-template-rows: auto minmax(0, 1fr);
+  contain: size;
+}

@@ -3,6 +3,7 @@ import widgets/toasts
 import ./views/advice_panel { AdvicePanel }
 import ./views/notice { Notice }
 import ./views/assembly { Assembly }
+import ./views/attention { Attention }
 import ./views/breach_dialog { BreachDialog }
 import ./views/buffer { Buffer }
 import ./views/carrying { CarriedCar }
@@ -17,7 +18,7 @@ view Page() {
         <Notice/>
         <Assembly/>
       </div>
-      <aside><AdvicePanel/></aside>
+      <aside><AdvicePanel/><Attention/></aside>
     </main>
     <CarriedCar/>
     <BreachDialog/>

@@ -49,6 +49,14 @@ pub fn wait() {
   make(:wait) catch refusal { explain(refusal) }
 }
 
+pub fn hold(number: Int) {
+  make(:hold(number)) catch refusal { explain(refusal) }
+}
+
+pub fn lift_hold(number: Int) {
+  make(:lift_hold(number)) catch refusal { explain(refusal) }
+}
+
 fn explain(refusal: Refusal, lane: Size = 0) {
   name = "Lane {letter(lane)}"
   words = match refusal {

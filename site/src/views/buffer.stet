@@ -4,7 +4,8 @@ import ../advice
 import ../rules/alerts
 import ../rules/lanes { letter }
 import ../session
-import ./car { CarWithOptions, WaitingCar }
+import ./car { CarWithOptions }
+import ./parked_car { ParkedCar }
 import ./carrying
 import ./signal { Signal }
 
@@ -40,7 +41,7 @@ view LaneRow(lane: Size) {
     <ol class="bare track" aria-label="Lane {letter(lane)}, front first">
       for place, it in alerts.in_lane(session.shift, lane) key it.car.number {
         <li class.held={it.hold is not none} class.trapped={it.is_trapped} style.--place={place}>
-          <WaitingCar standing={it} takt={session.shift.takt}/>
+          <ParkedCar standing={it}/>
         </li>
       }
       // The car that has just been released is seen driving off.

@@ -1,0 +1,44 @@
+// A car in a lane. Pressing it opens its details, where it can be held.
+import widgets/menus
+import ../rules/alerts { Standing }
+import ../rules/moves { reported_hold_takts }
+import ../session
+import ./car { OptionBadge, WaitingCar }
+
+pub view ParkedCar(standing: Standing) {
+  car = standing.car
+
+  <menus.Popover class="plain parked" id="car-{car.number}" popup_label="Car {car.number}">
+    view label() {
+      <WaitingCar standing={standing} takt={session.shift.takt}/>
+    }
+    <div class="details">
+      <h3>"Car {car.number}"</h3>
+      <p>"{car.paint.label}, due by takt {car.due}"</p>
+      <ul class="bare">
+        for option in car.options { <li><OptionBadge option={option}/>{option.label}</li> }
+        if car.options.is_empty() { <li>"No demanding options"</li> }
+      </ul>
+      if standing.hold is some(hold) {
+        <p>"It has no {hold.part.label} until takt {hold.until}."</p>
+        <button
+          on.click={
+            menus.close_popover()
+            session.lift_hold(car.number)
+          }
+        >
+          "The parts have come"
+        </button>
+      } else {
+        <button
+          on.click={
+            menus.close_popover()
+            session.hold(car.number)
+          }
+        >
+          "Hold it for {reported_hold_takts} takts"
+        </button>
+      }
+    </div>
+  </menus.Popover>
+}
