@@ -1,5 +1,6 @@
 // A board of first-in, first-out lanes between a car plant's paint shop and its assembly line.
 import widgets/toasts
+import widgets/tooltips
 import ./views/advice_panel { AdvicePanel }
 import ./views/notice { Notice }
 import ./views/assembly { Assembly }
@@ -7,10 +8,14 @@ import ./views/attention { Attention }
 import ./views/breach_dialog { BreachDialog }
 import ./views/buffer { Buffer }
 import ./views/carrying { CarriedCar }
+import ./commands
+import ./views/help { Help }
+import ./views/top_bar { TopBar }
 import ./views/paint_shop { PaintShop }
 
 view Page() {
-  <div class="hall dark" on.keydown.escape={carrying.let_go()}>
+  <div class="hall dark" on.keydown={commands.press(event)}>
+    <TopBar/>
     <main>
       <div class="floor">
         <PaintShop/>
@@ -22,6 +27,8 @@ view Page() {
     </main>
     <CarriedCar/>
     <BreachDialog/>
+    if commands.dialog == :help { <Help/> }
     <toasts.ToastList/>
+    <tooltips.Tooltips/>
   </div>
 }

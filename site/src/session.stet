@@ -1,5 +1,6 @@
 // The shift that's being worked, which is saved in the browser after every move.
 import storage
+import extra/undo { History }
 import widgets/toasts
 import ./rules/cars { Car, Option }
 import ./rules/lanes { letter }
@@ -10,18 +11,42 @@ import ./rules/shift { Refusal }
 pub data Warning { lane: Size, car: Car, breaches: List<Option> }
 
 pub var warning: Warning? = none
+var history = History<Logbook>.new()
 
 live store =
-  storage.slot("shift", Logbook {}, from_text: read_logbook, on.outside_change: @warning = none)
+  storage.slot("shift", Logbook {}, from_text: read_logbook, on.outside_change: start_afresh())
 
 pub live setup = @store.value.setup
 pub live shift = @store.value.replay() catch _ { panic("a logbook is checked before it's kept") }
+pub live can_undo = @history.can_undo()
+pub live can_redo = @history.can_redo()
+
+// Another tab has changed the board, so the warning and the undo steps no longer fit it.
+fn start_afresh() {
+  @warning = none
+  @history.clear()
+}
+
+fn keep(logbook: Logbook) {
+  @history.record(@store.value)
+  @store.set(logbook)
+}
+
+pub fn undo() {
+  var logbook = copy @store.value
+  if @history.undo(edit logbook) { @store.set(logbook) }
+}
+
+pub fn redo() {
+  var logbook = copy @store.value
+  if @history.redo(edit logbook) { @store.set(logbook) }
+}
 
 // Saves the move if the rules allow it, and fails if they don't.
 fn make(move: Move) {
   logbook = Logbook { setup: @setup, moves: @store.value.moves + [move] }
   _ = logbook.replay()
-  @store.set(logbook)
+  keep(logbook)
 }
 
 pub fn park(lane: Size) {

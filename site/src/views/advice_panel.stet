@@ -1,4 +1,5 @@
 // The two recommended moves, in words.
+import icons { Icon }
 import ../advice
 import ../rules/adviser { takts_ahead }
 import ../rules/cars { Car }
@@ -23,6 +24,13 @@ pub view AdvicePanel() {
       <div class="steps" aria-live="polite"><ParkStep/><ReleaseStep/></div>
       <div class="buttons">
         <button class="primary" on.click={advice.follow()}>"Follow advice"</button>
+        <button on.click={advice.toggle_autoplay()}>
+          if advice.is_autoplaying {
+            <Icon name={icons.pause}/>"Pause"
+          } else {
+            <Icon name={icons.play}/>"Autoplay"
+          }
+        </button>
       </div>
     } else {
       <p class="off">"You're on your own. Switch it on to look {takts_ahead} takts ahead."</p>

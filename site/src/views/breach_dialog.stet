@@ -1,5 +1,6 @@
 // Shows a breach before the release that would cause it, and asks whether to go ahead.
 import widgets/dialog
+import ../advice
 import ../rules/cars { Car, Option }
 import ../rules/forecast
 import ../rules/lanes { letter }
@@ -11,7 +12,7 @@ pub view BreachDialog() {
   warning = session.warning else return
   is_unavoidable = forecast.is_breach_unavoidable(session.shift)
 
-  <dialog.AlertDialog aria-labelledby="breach-title" on.close={session.keep_back()}>
+  <dialog.AlertDialog aria-labelledby="breach-title" on.close={keep_back()}>
     <h2 id="breach-title">
       if is_unavoidable { "A breach can't be avoided" } else { "This breach can be avoided" }
     </h2>
@@ -24,12 +25,18 @@ pub view BreachDialog() {
     </p>
     for option in warning.breaches { <CrowdedRun car={warning.car} option={option}/> }
     <footer>
-      <button type="button" autofocus on.click={session.keep_back()}>"Keep it back"</button>
+      <button type="button" autofocus on.click={keep_back()}>"Keep it back"</button>
       <button type="button" class="danger" on.click={session.accept_breach()}>
         "Release {warning.car.number} anyway"
       </button>
     </footer>
   </dialog.AlertDialog>
+}
+
+// Autoplay would only ask again.
+fn keep_back() {
+  advice.pause()
+  session.keep_back()
 }
 
 fn way_out(shift: Shift) -> Text {
