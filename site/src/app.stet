@@ -11,6 +11,7 @@ import ./views/carrying { CarriedCar }
 import ./commands
 import ./views/help { Help }
 import ./views/top_bar { TopBar }
+import ./views/new_shift { NewShift }
 import ./views/paint_shop { PaintShop }
 
 view Page() {
@@ -28,6 +29,7 @@ view Page() {
     <CarriedCar/>
     <BreachDialog/>
     if commands.dialog == :help { <Help/> }
+    if commands.dialog == :new_shift { <NewShift/> }
     <toasts.ToastList/>
     <tooltips.Tooltips/>
   </div>

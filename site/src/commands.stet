@@ -5,9 +5,9 @@ import ./rules/lanes { letter }
 import ./session
 import ./views/carrying
 
-pub type Action = park(Size) | release(Size) | wait | follow | autoplay | undo | redo | help
+pub type Action = park(Size) | release(Size) | wait | follow | autoplay | undo | redo | open(Dialog)
 
-pub type Dialog = help
+pub type Dialog = help | new_shift
 
 pub var dialog: Dialog? = none
 
@@ -19,7 +19,7 @@ pub live general: List<Command<Action>> = [
   Command { id: :wait, label: "Wait a takt", keys: "w" },
   Command { id: :undo, label: "Undo", keys: "mod+z" },
   Command { id: :redo, label: "Redo", keys: "mod+shift+z" },
-  Command { id: :help, label: "How it works", keys: "?" },
+  Command { id: :open(:help), label: "How it works", keys: "?" },
 ]
 
 pub fn for_lane(lane: Size) -> List<Command<Action>> {
@@ -40,7 +40,7 @@ pub fn press(key: KeyEvent) {
 
 pub fn run(action: Action) {
   // Autoplay would play over an undo, or carry on unseen behind a dialog.
-  if action is :undo | :redo | :help { advice.pause() }
+  if action is :undo | :redo | :open(_) { advice.pause() }
   match action {
     :park(lane) => session.park(lane)
     :release(lane) => session.ask_to_release(lane)
@@ -49,7 +49,7 @@ pub fn run(action: Action) {
     :autoplay => advice.toggle_autoplay()
     :undo => session.undo()
     :redo => session.redo()
-    :help => @dialog = :help
+    :open(dialog) => @dialog = dialog
   }
 }
 

@@ -5,6 +5,7 @@ import widgets/toasts
 import ./rules/cars { Car, Option }
 import ./rules/lanes { letter }
 import ./rules/moves { Logbook, Move, read_logbook }
+import ./rules/setup { Setup }
 import ./rules/shift { Refusal }
 
 // A release that would breach these limits, and is waiting for the controller's answer.
@@ -31,6 +32,8 @@ fn keep(logbook: Logbook) {
   @history.record(@store.value)
   @store.set(logbook)
 }
+
+pub fn begin(setup: Setup) { keep(Logbook { setup }) }
 
 pub fn undo() {
   var logbook = copy @store.value

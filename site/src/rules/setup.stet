@@ -12,10 +12,11 @@ pub table Roster | label: Str    | cars: Size | demand: F64 | batch: Size | shor
 
 pub const smallest_side = 2
 pub const largest_side = 6
+pub const last_book = 9999
 
 // The number of lanes, or of places in each.
 pub type Side = Int where smallest_side <= it <= largest_side
-pub type BookNumber = Int where 1 <= it <= 9999
+pub type BookNumber = Int where 1 <= it <= last_book
 
 pub const usual_limits = Limits {
   sunroof: Limit { most: 1, run: 3 },
@@ -35,3 +36,5 @@ pub data Setup {
 
 pub Roster is Json
 pub Setup is Json
+
+pub fn Setup.next_book(self) -> BookNumber { @book % last_book + 1 }

@@ -36,7 +36,12 @@ pub view TopBar() {
         disabled={not session.can_redo}
         on.click={commands.run(:redo)}
       />
-      <Tool label="How it works" icon={icons.circle_question_mark} on.click={commands.run(:help)}/>
+      <Tool
+        label="How it works"
+        icon={icons.circle_question_mark}
+        on.click={commands.run(:open(:help))}
+      />
+      <button on.click={commands.run(:open(:new_shift))}>"New shift"</button>
     </div>
   </header>
 }

@@ -1,0 +1,108 @@
+// The form for starting a shift, with its cars, its buffer and its limits.
+import widgets/dialog
+import ../commands
+import ../rules/cars { Option }
+import ../rules/setup { BookNumber, Roster, Setup, largest_side, last_book, smallest_side }
+import ../rules/spacing { Limit, longest_run }
+import ../session
+import ./car { OptionBadge }
+
+pub view NewShift() {
+  var draft = copy session.setup
+  var book: BookNumber? = session.setup.next_book()
+
+  fn start() {
+    number = @book else return
+    session.begin(Setup { ..@draft, book: number })
+    commands.close_dialog()
+  }
+
+  <dialog.Dialog class="new-shift" aria-labelledby="new-shift" on.close={commands.close_dialog()}>
+    <h2 id="new-shift">"New shift"</h2>
+    <form on.submit={start()}>
+      <div class="rosters" role="radiogroup" aria-label="Shift">
+        for roster in Roster.all {
+          <label>
+            <input
+              type="radio"
+              name="roster"
+              aria-label={roster.label}
+              checked={@draft.roster == roster}
+              on.change={@draft.roster = roster}
+            />
+            <b>{roster.label}</b>
+            <small>"{roster.cars} cars, {roster.shortages} shortages"</small>
+          </label>
+        }
+      </div>
+      <div class="fields">
+        <label>"Order book" <input inputmode="numeric" value={edit @book}/></label>
+        <label>
+          "Lanes"
+          <Choice
+            low={smallest_side}
+            high={largest_side}
+            chosen={@draft.lanes}
+            on.pick={@draft.lanes = value}
+          />
+        </label>
+        <label>
+          "Places in each"
+          <Choice
+            low={smallest_side}
+            high={largest_side}
+            chosen={@draft.places}
+            on.pick={@draft.places = value}
+          />
+        </label>
+      </div>
+      if @book is none {
+        <p class="danger" role="alert">
+          "The order book has to be a number from 1 to {last_book}."
+        </p>
+      } else {
+        <p>"The same shift and order book always bring the same cars."</p>
+      }
+      <div class="limits">
+        <LimitField option={:sunroof} limit={edit @draft.limits.sunroof}/>
+        <LimitField option={:tow_bar} limit={edit @draft.limits.tow_bar}/>
+        <LimitField option={:hybrid} limit={edit @draft.limits.hybrid}/>
+        <LimitField option={:leather} limit={edit @draft.limits.leather}/>
+      </div>
+      <footer>
+        <button type="button" on.click={commands.close_dialog()}>"Cancel"</button>
+        <button class="primary" disabled={@book is none}>"Start shift"</button>
+      </footer>
+    </form>
+  </dialog.Dialog>
+}
+
+// Only sensible limits can be picked, since shortening the run lowers the count with it.
+view LimitField(option: Option, edit limit: Limit) {
+  <div class="limit">
+    <OptionBadge option={option}/>
+    <b>{option.label}</b>
+    "at most"
+    <Choice
+      aria-label="{option.label}: most cars"
+      low={1}
+      high={@limit.run}
+      chosen={@limit.most}
+      on.pick={@limit = Limit { most: value, run: @limit.run }}
+    />
+    "in any"
+    <Choice
+      aria-label="{option.label}: length of run"
+      low={1}
+      high={longest_run}
+      chosen={@limit.run}
+      on.pick={@limit = Limit { most: min(@limit.most, value), run: value }}
+    />
+  </div>
+}
+
+view Choice(low: Int, high: Int, chosen: Int, on.pick: Int, ...select) {
+  <select value={chosen} on.change={on.pick(value)} ...>
+    for number in low..=high { <option value="{number}">"{number}"</option> }
+  </select>
+}
