@@ -5,7 +5,7 @@
   outline: none;
 }
 
-main {
+.board {
   display: grid;
   grid-template-columns: minmax(0, 1fr) 312px;
   gap: 8px;
@@ -14,6 +14,7 @@ main {
 .floor,
 aside {
   display: grid;
+  grid-template-columns: minmax(0, 1fr);
   gap: 8px;
   align-content: start;
   min-width: 0;

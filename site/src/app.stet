@@ -10,6 +10,9 @@ import ./views/buffer { Buffer }
 import ./views/carrying { CarriedCar }
 import ./commands
 import ./views/help { Help }
+import ./session
+import ./views/log { Log }
+import ./views/report { Report }
 import ./views/top_bar { TopBar }
 import ./views/new_shift { NewShift }
 import ./views/paint_shop { PaintShop }
@@ -17,15 +20,14 @@ import ./views/paint_shop { PaintShop }
 view Page() {
   <div class="hall dark" on.keydown={commands.press(event)}>
     <TopBar/>
-    <main>
-      <div class="floor">
-        <PaintShop/>
-        <Buffer/>
-        <Notice/>
-        <Assembly/>
-      </div>
-      <aside><AdvicePanel/><Attention/></aside>
-    </main>
+    if session.shift.is_over() {
+      <main class="floor"><Report/><Assembly/><Log/></main>
+    } else {
+      <main class="board">
+        <div class="floor"><PaintShop/><Buffer/><Notice/><Assembly/></div>
+        <aside><AdvicePanel/><Attention/></aside>
+      </main>
+    }
     <CarriedCar/>
     <BreachDialog/>
     if commands.dialog == :help { <Help/> }

@@ -16,11 +16,26 @@ const slack = 4
 // The share of the buffer's places that are in use at the handover.
 const stock_percent = 60
 
-pub fn begin_shift(setup: Setup) -> Shift {
+// The last shift's cars, this shift's in the order that they're painted, and the parts that will be
+// late.
+data OrderBook { line: List<Car>, painted: List<Car>, holds: List<Hold> }
+
+fn order_book(setup: Setup) -> OrderBook {
   var rng = random.stream(setup.book, Int(setup.roster))
   planned = plan(edit rng, setup.roster)
   painted = paint_order(edit rng, planned[inherited_cars..], setup.roster.batch)
   holds = shortages(edit rng, painted, setup.roster.shortages)
+  OrderBook { line: planned[..inherited_cars], painted, holds }
+}
+
+// The same cars with one place between paint and assembly, so that their order can't change.
+pub fn without_buffer(setup: Setup) -> Shift {
+  OrderBook { line, painted, holds } = order_book(setup)
+  Shift(Handover { limits: setup.limits, places: 1, lanes: [[]], coming: painted, line, holds })
+}
+
+pub fn begin_shift(setup: Setup) -> Shift {
+  OrderBook { line, painted, holds } = order_book(setup)
   stock = setup.lanes * setup.places * stock_percent / 100
 
   // The last shift filled the lanes in turn, and the other cars come one in each takt.
@@ -33,7 +48,6 @@ pub fn begin_shift(setup: Setup) -> Shift {
     }
   }
 
-  line = planned[..inherited_cars]
   Shift(Handover { limits: setup.limits, places: setup.places, lanes, coming, line, holds })
 }
 

@@ -1,4 +1,7 @@
 // How a shift has gone so far.
+import ./adviser
+import ./orders
+import ./setup { Setup }
 import ./shift { Shift }
 
 // A car that goes over two limits counts as two breaches.
@@ -13,4 +16,21 @@ pub fn of(shift: Shift) -> Score {
     late_cars: shift.releases.count(it => it.car.lateness(it.takt) > 0),
     idle_takts: shift.takt - 1 - sent,
   }
+}
+
+// Breaches matter most, then a line that stands still, and then late cars.
+pub fn Score.beats(self, other: Score) -> Bool {
+  (@breaches, @idle_takts, @late_cars) < (other.breaches, other.idle_takts, other.late_cars)
+}
+
+pub fn without_buffer(setup: Setup) -> Score {
+  var shift = orders.without_buffer(setup)
+  while adviser.take_turn(edit shift) {}
+  of(shift)
+}
+
+test "fewer breaches beat any number of late cars" {
+  tidy = Score { sent: 9, cars: 9, breaches: 1, late_cars: 9, idle_takts: 0 }
+  expect tidy.beats(Score { ..tidy, breaches: 2, late_cars: 0 })
+  expect Score { ..tidy, late_cars: 8 }.beats(tidy) and not tidy.beats(tidy)
 }

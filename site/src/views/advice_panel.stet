@@ -68,7 +68,7 @@ view ReleaseStep() {
   }
 }
 
-view Step(title: Str, reason: Str, car: Car? = none) {
+view Step(title: Str, reason: Str, car: read Car? = none) {
   <div class="step" class.idle={car is none}>
     <span class="picture">
       if car is some(shown) { <CarWithOptions car={shown}/> }

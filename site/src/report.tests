@@ -1,0 +1,77 @@
+import test_tabs { BrowserTab, css, wait }
+import ./desk { lane, open_shift }
+import ./rules/moves { Move }
+import ./rules/orders
+import ./rules/setup { Setup }
+
+with test_tabs
+
+const rough = "You changed holds by hand, so the comparison is rough."
+
+// A controller who parks only when no car can leave, and always picks the first lane that will do.
+fn careless_moves(setup: Setup) -> List<Move> {
+  var shift = orders.begin_shift(setup), made = List<Move>()
+  while not shift.is_over() {
+    lanes = List.filled_by(setup.lanes, at => at)
+    move: Move = if lanes.find_where(at => shift.can_release(at)) is some(at) {
+      :release(at, shift.breaches(shift.lanes[at].cars()[0]))
+    } else if lanes.find_where(at => shift.can_park(at)) is some(at) {
+      :park(at)
+    } else {
+      :wait
+    }
+
+    move.make(edit shift)
+    made.push(move)
+  }
+
+  made
+}
+
+// Yours, the adviser's, and the count with no buffer.
+fn measure(tab: BrowserTab, position: Int) -> List<Text> {
+  tab.texts(css(".measure:nth-child({position}) dd"))
+}
+
+fn log_column(tab: BrowserTab, position: Int) -> List<Text> {
+  tab.texts(css(".log tbody td:nth-child({position})"))
+}
+
+test "the report compares a shift with the adviser's, and with no buffer" {
+  set_time_limit(120s)
+  tab = open_shift(Setup {}, careless_moves(Setup {}))
+  wait(5s)
+  expect tab.is_visible("24 cars built, with 10 breaches")
+  expect tab.is_visible("The adviser did better with the same cars.")
+  expect measure(tab, 1) == ["10", "0", "9"]
+  expect measure(tab, 2) == ["5", "2", "13"]
+  expect measure(tab, 3) == ["0", "0", "6"]
+  expect not tab.is_visible(rough)
+
+  tab.click("Work it again")
+  expect lane(tab, "A") == "108 115 125"
+}
+
+test "the log shows that a lane's cars left in the order that they entered" {
+  tab = open_shift(Setup {}, careless_moves(Setup {}))
+  tab.click("Filter by Lane")
+  tab.click(css("[role^=menuitem], [role=option], label", showing: "A"))
+  expect log_column(tab, 2) == ["108", "115", "125", "123", "119", "120", "121", "124", "128"]
+  expect log_column(tab, 1) == ["5", "6", "7", "13", "20", "21", "22", "23", "24"]
+  expect log_column(tab, 5) == ["", "Tow bar, Hybrid", "Hybrid", "", "Sunroof", "", "", "", ""]
+  expect log_column(tab, 6) == ["0", "0", "0", "0", "4", "4", "4", "2", "0"]
+}
+
+test "autoplay works a whole shift, and matches the adviser" {
+  set_time_limit(120s)
+  tab = open_shift(Setup {}, [:hold(112), :lift_hold(112)])
+  tab.click("Autoplay")
+  wait(1m)
+  expect tab.is_visible("You matched the adviser.") and tab.is_visible(rough)
+
+  // The next shift doesn't start playing by itself.
+  tab.click("Next shift")
+  tab.click("Start shift")
+  wait(5s)
+  expect tab.texts(css("header dd"))[1] == "0 of 24"
+}

@@ -1,0 +1,38 @@
+// Every release of the shift, in a table that can be sorted and filtered.
+import fields
+import extra/data_table { DataTable, column }
+import ../rules/lanes { letter }
+import ../rules/shift { Release }
+import ../session
+
+data Row { takt: Int, car: Int, lane: Text, options: Text, breached: Text, late: Int }
+
+pub Row is fields.Fields
+
+fn row(release: Release) -> Row {
+  Row {
+    takt: release.takt,
+    car: release.car.number,
+    lane: letter(release.lane),
+    options: release.car.options.map(option => option.label).join(", "),
+    breached: release.breaches.map(option => option.label).join(", "),
+    late: release.car.lateness(release.takt),
+  }
+}
+
+pub view Log() {
+  live columns = [
+    column("takt", "Takt"),
+    column("car", "Car"),
+    column("lane", "Lane", filter: true),
+    column("options", "Options"),
+    column("breached", "Limits breached", cell_class: "danger"),
+    column("late", "Takts late", numeric: true),
+  ]
+  live table = data_table.table(session.shift.releases.map(row), it => "{it.car}", @columns)
+
+  <section class="panel log" aria-labelledby="log">
+    <h2 id="log">"Release log"</h2>
+    <DataTable table={@table} label="Releases"/>
+  </section>
+}
