@@ -1,5 +1,7 @@
 import test_tabs { BrowserTab, css, wait }
 import ./desk { lane, open_shift }
+import ./rules/adviser
+import ./rules/shift { Release }
 import ./rules/moves { Move }
 import ./rules/orders
 import ./rules/setup { Setup }
@@ -28,6 +30,12 @@ fn careless_moves(setup: Setup) -> List<Move> {
   made
 }
 
+fn advised_releases() -> List<Release> {
+  var shift = orders.begin_shift(Setup {})
+  while adviser.advise(shift).next is some(move) { move.make(edit shift) }
+  shift.releases
+}
+
 // Yours, the adviser's, and the count with no buffer.
 fn measure(tab: BrowserTab, position: Int) -> List<Text> {
   tab.texts(css(".measure:nth-child({position}) dd"))
@@ -43,9 +51,10 @@ test "the report compares a shift with the adviser's, and with no buffer" {
   wait(5s)
   expect tab.is_visible("24 cars built, with 10 breaches")
   expect tab.is_visible("The adviser did better with the same cars.")
-  expect measure(tab, 1) == ["10", "0", "9"]
-  expect measure(tab, 2) == ["5", "2", "13"]
-  expect measure(tab, 3) == ["0", "0", "6"]
+  advised = advised_releases()
+  expect measure(tab, 1) == ["10", "{advised.sum(it => it.breaches.size)}", "9"]
+  expect measure(tab, 2) == ["5", "{advised.count(it => it.takt > it.car.due)}", "13"]
+  expect measure(tab, 3) == ["0", "{advised[23].takt - 24}", "6"]
   expect not tab.is_visible(rough)
 
   tab.click("Work it again")

@@ -7,7 +7,10 @@ import ./shift { Release, Shift }
 pub const takts_ahead = 6
 
 // How many of the most promising plans are followed further after each move.
-const beam_width = 24
+const beam_width = 32
+
+// How many of those may release the same cars in the same order.
+const most_alike = 4
 
 pub data Advice {
   // The lane for the arriving car, if there's one that can be parked.
@@ -70,9 +73,22 @@ fn extend(beam: [Plan], start: Int, choices: fn(Shift) -> List<Move>) -> List<Pl
     }
   }
 
-  longer.sort_by(plan => plan.cost)
-  longer.truncate(beam_width)
-  longer
+  most_promising(longer)
+}
+
+// Without a limit on look-alikes, the beam would fill up with one order of releases, parked for in
+// slightly different ways.
+fn most_promising(take plans: List<Plan>) -> List<Plan> {
+  plans.sort_by(plan => plan.cost)
+  var kept = List<Plan>(), alike = Map<List<Int>, Int>()
+  for plan in take plans {
+    if kept.size == beam_width { break }
+    edit count = alike.get_or_insert(plan.shift.releases.map(it => it.car.number), 0)
+    count += 1
+    if count <= most_alike { kept.push(plan) }
+  }
+
+  kept
 }
 
 fn parks(shift: Shift) -> List<Move> {

@@ -1,6 +1,7 @@
 import ./cars { Car }
 import ./orders
 import ./samples { board, held, numbers, random_board }
+import ./score
 import ./setup { Setup }
 import ./shift { Handover }
 
@@ -68,4 +69,18 @@ test "the recommended release stays the same once the recommended parking is don
     take_turn(edit shift)
     if before.park is not none { expect advise(shift).releases == before.releases }
   }
+}
+
+test "it avoids at least three quarters of the breaches that there would be with no buffer" {
+  set_time_limit(120s)
+  var advised = 0, unbuffered = 0
+  for book in 1..=5 {
+    setup = Setup { roster: :late, book }
+    var shift = orders.begin_shift(setup)
+    while take_turn(edit shift) {}
+    advised += score.of(shift).breaches
+    unbuffered += score.without_buffer(setup).breaches
+  }
+
+  expect advised * 4 <= unbuffered
 }

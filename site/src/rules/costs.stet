@@ -3,15 +3,15 @@ import ./cars { Car, Option }
 import ./lanes { Lane }
 import ./shift { Shift }
 
-const per_breach = 300
-const per_idle_takt = 150
+const per_breach = 1000
+const per_idle_takt = 400
 const per_late_takt = 10
 
 // For each takt by which a car is more urgent than one that's ahead of it in its lane.
-const per_takt_out_of_order = 3
+const per_takt_out_of_order = 8
 
-// For each car's worth of room that a waiting option will need on the line.
-const per_option_room = 25
+// For the square of the room on the line that each option's waiting cars will need.
+const per_room_squared = 3
 
 // The harm that's been done since `start`, plus a guess at what's in store for the waiting cars.
 pub fn cost(shift: Shift, start: Int) -> Int {
@@ -19,11 +19,22 @@ pub fn cost(shift: Shift, start: Int) -> Int {
   var total = idle_takts * per_idle_takt
   for release in shift.releases {
     // A later breach costs a little less, since a better way may have turned up by then.
-    total += release.breaches.size * (per_breach - 10 * (release.takt - start))
+    total += release.breaches.size * (per_breach - 30 * (release.takt - start))
     total += release.car.lateness(release.takt) * per_late_takt
   }
 
-  total + shift.lanes.sum(lane => trouble_in(lane, shift))
+  total
+    + shift.lanes.sum(lane => trouble_in(lane, shift))
+    + Option.all.sum(option => pressure(shift, option))
+}
+
+// Waiting cars that need the same station get in each other's way, so their cost grows as a square.
+fn pressure(shift: Shift, option: Option) -> Int {
+  limit = shift.limits.of(option)
+  waiting = shift.lanes.sum(lane => lane.cars().count(car => car.has(option)))
+    + shift.coming.count(car => car.has(option))
+  room = waiting * limit.run
+  room * room * per_room_squared / (limit.most * limit.most)
 }
 
 fn trouble_in(lane: Lane, shift: Shift) -> Int {
@@ -33,13 +44,8 @@ fn trouble_in(lane: Lane, shift: Shift) -> Int {
     latest_due = max(latest_due, car.due)
     total += car.lateness(earliest) * per_late_takt
     total += (max(latest_due, earliest) - car.due) * per_takt_out_of_order
-    total += option_room(car, shift) * per_option_room
     earliest += 1
   }
 
   total
-}
-
-fn option_room(car: Car, shift: Shift) -> Int {
-  car.options.sum(option => shift.limits.of(option).run / shift.limits.of(option).most)
 }
