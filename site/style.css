@@ -69,9 +69,14 @@ body,
   line-height: 13px;
 }
 
-dialog {
-  border-color: var(--edge);
-  background: var(--panel);
+/* Dialogs, popovers and the log's table take their colors from these. */
+.hall {
+  --background: var(--panel);
+  --popover: var(--panel);
+  --card: var(--panel);
+  --border: var(--edge);
+  --secondary: #2b3442;
+  --muted: var(--asphalt);
 }
 
 .bare {

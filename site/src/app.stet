@@ -21,7 +21,7 @@ view Page() {
   <div class="hall dark" on.keydown={commands.press(event)}>
     <TopBar/>
     if session.shift.is_over() {
-      <main class="floor"><Report/><Assembly/><Log/></main>
+      <main class="floor summary"><Report/><Assembly/><Log/></main>
     } else {
       <main class="board">
         <div class="floor"><PaintShop/><Buffer/><Notice/><Assembly/></div>

@@ -53,13 +53,13 @@ h2 { height: var(--head) }
 
 .belt > li {
   position: relative;
-  flex: 1 0 44px;
+  flex: 1 0 var(--car-column, 44px);
   min-width: 0;
 }
 
 .head {
   display: grid;
-  grid-template-columns: 40px;
+  grid-template-columns: calc(var(--car-column, 44px) - 4px);
   place-content: end center;
   height: var(--head);
   padding-bottom: 2px;
@@ -103,4 +103,13 @@ h2 { height: var(--head) }
 
 @keyframes arrive {
   from { background: #ffffff30 }
+}
+
+@media (max-width: 760px) {
+  .assembly { gap: 6px; padding-inline: 8px }
+  h2 { width: 0; white-space: normal }
+  .station { grid-template-columns: auto 32px 70px; gap: 4px; font-size: 11px }
+  .station b { display: none }
+  .belt { --car-column: 27px }
+  .head { font-size: 10px }
 }

@@ -23,7 +23,7 @@ header {
   font-size: 12px;
 }
 
-ul { display: grid; gap: 4px; margin-top: 6px }
+ul.bare { display: grid; gap: 4px; margin-top: 6px }
 p { margin: 0 }
 
 li {

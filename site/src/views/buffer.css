@@ -1,5 +1,6 @@
 .buffer {
   --slot: calc(100% / var(--places));
+  --car-length: min(92px, 86cqw);
   display: grid;
   gap: 4px;
   padding: 8px;
@@ -8,7 +9,7 @@
 .lane {
   display: grid;
   grid-template-columns: 64px 1fr 152px;
-  height: 66px;
+  height: var(--lane-width, 66px);
   border-radius: 8px;
   background: var(--asphalt);
 }
@@ -54,6 +55,7 @@
 }
 
 .track > li {
+  container-type: inline-size;
   position: absolute;
   inset: 0 calc(var(--place) * var(--slot)) 0 auto;
   display: grid;
@@ -91,4 +93,45 @@
 
 @keyframes drive-in {
   from { right: 100% }
+}
+
+/* A large screen gets larger cars. */
+@media (min-width: 1400px) and (min-height: 880px) {
+  .buffer { --lane-width: 80px; --car-length: min(116px, 86cqw); --badge: 25px }
+}
+
+/* On a phone the lanes stand side by side, and the cars drive down them. */
+@media (max-width: 760px) {
+  .buffer {
+    --heading: 90deg;
+    --options-flow: column;
+    --badge: 17px;
+    grid-auto-columns: minmax(0, 1fr);
+    grid-auto-flow: column;
+    gap: 3px;
+    padding: 4px;
+  }
+
+  .lane {
+    grid-template: 60px calc(var(--places) * 96px) 68px / minmax(0, 1fr);
+    height: auto;
+  }
+
+  .track { background: linear-gradient(#ffffff17 1px, transparent 1px) 50% 0 / 60% var(--slot) repeat-y }
+
+  .track > li {
+    inset: auto 0 calc(var(--place) * var(--slot));
+    width: auto;
+    height: var(--slot);
+    padding: 0;
+    transition: bottom 0.5s ease;
+    animation-name: drive-down;
+  }
+
+  .track > .held::after { inset: auto 4px 0; width: auto; height: 4px }
+  .track > .leaving { opacity: 0; animation: none }
+}
+
+@keyframes drive-down {
+  from { bottom: 100% }
 }

@@ -95,3 +95,12 @@
 }
 
 .trapped .vehicle { opacity: 0.6 }
+
+/* A phone's lanes are upright, so a parked car is tall and its tag takes two lines. */
+@media (max-width: 760px) {
+  :global(.track) .vehicle { width: 48px; height: 64px }
+  :global(.track) .art { position: absolute; top: 18px; left: -8px; width: 64px; max-width: none }
+  :global(.track) .tag { flex-direction: column; align-items: center; font-size: 10.5px; line-height: 12px }
+  :global(.track) .car { gap: 0 }
+  :global(.track) .flag { top: -2px; left: 50%; translate: -50% 0; font-size: 9px; line-height: 10px }
+}

@@ -39,3 +39,10 @@ form > p:not(.danger) { color: var(--faint) }
   align-items: center;
   white-space: nowrap;
 }
+
+@media (max-width: 480px) {
+  .rosters { grid-template-columns: 1fr }
+  .rosters small { flex-basis: auto; margin-left: auto }
+  .limit { grid-template-columns: 1fr auto 56px auto 56px; gap: 5px; font-size: 12px }
+  .limit > :global(.option) { display: none }
+}

@@ -49,3 +49,10 @@ header p {
 }
 
 .lifted { opacity: 0.3 }
+
+@media (max-width: 760px) {
+  header { flex-wrap: wrap; gap: 0 12px }
+  .hint { display: none }
+  .queue { --car-length: 76px; --badge: 17px }
+  .queue > li { left: calc(var(--place) * 100px); width: 96px }
+}

@@ -35,3 +35,17 @@ small {
 
 b { color: var(--lamp) }
 small { color: var(--faint); font-size: 12px; line-height: 17px }
+
+@media (max-width: 760px) {
+  .signal {
+    --badge: 13px;
+    gap: 0;
+    margin: 2px;
+    padding: 0;
+    text-align: center;
+  }
+
+  b { flex-direction: column; gap: 0; font-size: 11px; line-height: 14px }
+  .word { flex-basis: 100% }
+  small { flex-wrap: wrap; gap: 0; justify-content: center; font-size: 9.5px; line-height: 11px }
+}

@@ -37,7 +37,7 @@ view ReleaseButton(lane: Size, breaches: List<Option>, hold: Hold?) {
     } else {
       <b><Icon name={icons.triangle_alert}/>"Release"</b>
       <small id="verdict-{letter(lane)}">
-        "Breaches "
+        <span class="word">"Breaches "</span>
         for option in breaches { <OptionBadge option={option}/> }
       </small>
     }

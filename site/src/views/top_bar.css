@@ -23,3 +23,11 @@ dd small { color: var(--faint); font-size: 12px; font-weight: 400; line-height: 
 .breaches { color: var(--breach) }
 .late { color: var(--late) }
 .tools { display: flex; gap: 4px; align-items: center }
+
+@media (max-width: 760px) {
+  header { gap: 6px 8px }
+  img { display: none }
+  h1 { font-size: 15px }
+  dl { order: 1; justify-content: space-around; width: 100% }
+  .tools { gap: 0; margin-left: auto }
+}

@@ -1,0 +1,38 @@
+import test_tabs { css, open_blank_tab, open_tab }
+import ./desk { lane, open_shift, release }
+import ./rules/setup { Setup }
+
+with test_tabs
+
+test "the largest buffer fits a phone, a tablet and a laptop" {
+  tab = open_shift(Setup { roster: :night, lanes: 6, places: 6 })
+  for width in [360, 780, 1120] {
+    tab.resize(width, 800)
+    expect not tab.overflows_horizontally(css("html"))
+  }
+}
+
+test "a finger can drag a car into a phone's upright lane" {
+  tab = open_blank_tab()
+  tab.add_touch_screen()
+  tab.resize(390, 800)
+  tab.visit("/")
+  tab.finger_down(css(".arriving"), 40.0, 20.0)
+  tab.finger_move(css(".arriving"), 60.0, 50.0)
+  tab.finger_move(css("#lane-D"), 30.0, 100.0)
+  tab.finger_up()
+  expect lane(tab, "D") == "110 116 123"
+}
+
+test "a shift can be worked in a browser that can't save it" {
+  tab = open_tab("/")
+  tab.set_storage_full(true)
+  release(tab, "B B")
+  expect lane(tab, "B") == "122"
+}
+
+test "clicking about at random breaks nothing" {
+  set_time_limit(120s)
+  tab = open_shift(Setup { lanes: 3, places: 2 })
+  expect tab.run_random_steps(60) succeeds
+}
