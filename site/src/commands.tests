@@ -54,6 +54,7 @@ test "a car that's parked by a key during a drag doesn't make the next one drop"
   tab.point_at(css(".arriving"), 50.0, 20.0)
   tab.pointer_down()
   tab.point_at(css("#lane-C"), 100.0, 10.0)
+  expect tab.is_visible(css("#lane-C.target"))
   tab.press("d")
   tab.pointer_up()
   expect lane(tab, "D") == "110 116 123" and lane(tab, "C") == "113 111"

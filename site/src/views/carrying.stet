@@ -10,7 +10,7 @@ var lifted: Int? = none
 var lane_under_pointer: Size? = none
 
 live drag = dragging.drag<Int>(
-  on.lift: @lifted = value,
+  on.lift: (@lifted, @lane_under_pointer) = (value, find_lane()),
   on.follow: @lane_under_pointer = find_lane(),
   on.drop: put_down(),
   on.cancel: let_go(),
