@@ -53,3 +53,9 @@ test "advice can be switched off, but the warnings stay" {
   expect tab.count(css(".advised, .planned, .step")) == 0
   expect notice(tab).starts_with("Breach ahead.")
 }
+
+test "a breach that's only in the adviser's plan isn't called certain" {
+  tab = open_shift(cramped)
+  expect tab.texts(css(".planned b")) == ["112", "110", "114", "115", "109", "108"]
+  expect notice(tab) == "Tight spot. The adviser's plan breaches the spacing for hybrid at car 108."
+}

@@ -34,7 +34,7 @@ pub fn for_release(shift: Shift, release: Release) -> Text {
   }
 
   if car.options.is_empty() { return "It has no options, so every station gets a rest." }
-  "There's room now for its {listed(car.options)}."
+  "It fits, since there's room for {listed(car.options)} now."
 }
 
 // Gives "sunroof", "sunroof and hybrid" or "sunroof, hybrid and leather".

@@ -17,6 +17,7 @@ test "a reason for a release puts a breach first, and then lateness" {
   expect reason(late, breaches: [:sunroof]) == "It breaches the spacing for sunroof."
   expect reason(late) == "It fits, and is 1 takt late."
   expect reason(Car { ..late, due: 5 }) == "It fits, and is due now."
-  expect reason(Car { ..late, due: 6 }) == "There's room now for its sunroof, hybrid and leather."
+  expect reason(Car { ..late, due: 6 })
+    == "It fits, since there's room for sunroof, hybrid and leather now."
   expect reason(car(1)) == "It has no options, so every station gets a rest."
 }

@@ -1,6 +1,8 @@
 // Warns of a breach that can't be avoided, or of a line that has nothing to take.
 import icons { Icon }
+import ../advice
 import ../rules/forecast
+import ../rules/reasons
 import ../session
 
 pub view Notice() {
@@ -24,6 +26,11 @@ pub view Notice() {
             "As things stand, one of the next {count} cars has to go over a limit."
           </span>
         }
+      </p>
+    } else if advice.plan.first_where(it => not it.breaches.is_empty()) is some(release) {
+      <p>
+        <Icon name={icons.triangle_alert}/>
+        <span><b>"Tight spot. "</b>"The adviser's plan breaches the spacing for {reasons.listed(release.breaches)} at car {release.car.number}."</span>
       </p>
     } else {
       <p class="calm">
