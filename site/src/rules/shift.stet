@@ -75,10 +75,21 @@ pub fn Shift.arriving(self) -> read Car? {
 }
 
 pub fn Shift.can_park(self, lane: Size) -> Bool {
+  claim result
+    == (@coming.size > 0
+      and @coming[0].ready <= @takt
+      and lane < @lanes.size
+      and @lanes[lane].cars().size < @lanes[lane].places)
+
   @arriving() is not none and lane < @lanes.size and @lanes[lane].free_places() > 0
 }
 
 pub fn Shift.can_release(self, lane: Size) -> Bool {
+  claim result
+    == (lane < @lanes.size and @lanes[lane].cars().size > 0 and every hold in @holds {
+      hold.number != @lanes[lane].cars()[0].number or @takt < hold.from or hold.until <= @takt
+    })
+
   lane < @lanes.size and @lanes[lane].front() is some(car) and not @is_held(car)
 }
 
@@ -87,6 +98,11 @@ pub fn Shift.is_over(self) -> Bool { @coming.is_empty() and @lanes.all(lane => l
 // The line only stands still when there's nothing else to do, so nobody can stop it to dodge a
 // limit.
 pub fn Shift.must_wait(self) -> Bool {
+  // Until the last car has gone, there's always a move that the rules allow.
+  claim result
+    == (not @is_over()
+      and every lane in 0..@lanes.size { not @can_park(lane) and not @can_release(lane) })
+
   for lane in 0..@lanes.size {
     if @can_park(lane) or @can_release(lane) { return false }
   }

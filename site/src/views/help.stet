@@ -23,7 +23,10 @@ pub view Help() {
         <b>"Spacing. "</b>
         "A limit of 1 in 3 allows one such car in any three in a row, counting those already sent. You're asked before you breach one."
       </li>
-      <li><b>"The assembly line "</b>"has a row for each station. A red stretch went over its limit, and a hatched one will if you follow the plan."</li>
+      <li>
+        <b>"The assembly line "</b>
+        "has a row for each station. A red stretch went over its limit, and a hatched one will if you follow the plan."
+      </li>
       <li>
         <b>"Holds. "</b>
         "A car with missing parts can't leave, and traps those behind it. Press a parked car to hold it yourself."

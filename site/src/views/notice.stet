@@ -30,7 +30,10 @@ pub view Notice() {
     } else if advice.plan.first_where(it => not it.breaches.is_empty()) is some(release) {
       <p>
         <Icon name={icons.triangle_alert}/>
-        <span><b>"Tight spot. "</b>"The adviser's plan breaches the spacing for {reasons.listed(release.breaches)} at car {release.car.number}."</span>
+        <span>
+          <b>"Tight spot. "</b>
+          "The adviser's plan breaches the spacing for {reasons.listed(release.breaches)} at car {release.car.number}."
+        </span>
       </p>
     } else {
       <p class="calm">
