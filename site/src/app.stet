@@ -1,21 +1,21 @@
 // A board of first-in, first-out lanes between a car plant's paint shop and its assembly line.
 import widgets/toasts
 import widgets/tooltips
+import ./commands
+import ./session
 import ./views/advice_panel { AdvicePanel }
-import ./views/notice { Notice }
 import ./views/assembly { Assembly }
 import ./views/attention { Attention }
 import ./views/breach_dialog { BreachDialog }
 import ./views/buffer { Buffer }
 import ./views/carrying { CarriedCar }
-import ./commands
 import ./views/help { Help }
-import ./session
 import ./views/log { Log }
+import ./views/new_shift { NewShift }
+import ./views/notice { Notice }
+import ./views/paint_shop { PaintShop }
 import ./views/report { Report }
 import ./views/top_bar { TopBar }
-import ./views/new_shift { NewShift }
-import ./views/paint_shop { PaintShop }
 
 view Page() {
   <div class="hall dark" on.keydown={commands.press(event)}>

@@ -1,5 +1,7 @@
 import test_tabs { css, open_tab }
-import ./desk { lane, release }
+import ./desk { lane, open_shift, release }
+import ./rules/setup { Setup, usual_limits }
+import ./rules/spacing { Limit, Limits }
 
 with test_tabs
 
@@ -52,4 +54,9 @@ test "an overloaded station is listed with its load" {
   tab.click("Release 113 anyway")
   expect tab.texts(css("#overloaded li"))
     == ["Sunroof 2 of the last 3 cars", "Leather 2 of the last 2 cars"]
+}
+
+test "a tighter limit can find a station overloaded by the last shift's cars alone" {
+  tab = open_shift(Setup { limits: Limits { ..usual_limits, leather: Limit { most: 2, run: 8 } } })
+  expect tab.texts(css("#overloaded li")) == ["Leather 3 of the last 7 cars"]
 }

@@ -29,21 +29,27 @@ fn start_afresh() {
   @history.clear()
 }
 
+// A warning is about one car on one board, so it goes whenever the board changes.
+fn switch_to(logbook: Logbook) {
+  @warning = none
+  @store.set(logbook)
+}
+
 fn keep(logbook: Logbook) {
   @history.record(@store.value)
-  @store.set(logbook)
+  switch_to(logbook)
 }
 
 pub fn begin(setup: Setup) { keep(Logbook { setup }) }
 
 pub fn undo() {
   var logbook = copy @store.value
-  if @history.undo(edit logbook) { @store.set(logbook) }
+  if @history.undo(edit logbook) { switch_to(logbook) }
 }
 
 pub fn redo() {
   var logbook = copy @store.value
-  if @history.redo(edit logbook) { @store.set(logbook) }
+  if @history.redo(edit logbook) { switch_to(logbook) }
 }
 
 // Saves the move if the rules allow it, and fails if they don't.

@@ -20,7 +20,7 @@ pub view Attention() {
         <li class="station">
           <OptionBadge option={station.option}/>
           <b>"{station.option.label} "</b>
-          "{station.load} of the last {station.limit.run} cars"
+          "{station.load} of the last {min(station.limit.run, session.shift.line.size)} cars"
         </li>
       }
     </Group>

@@ -17,7 +17,8 @@ header p {
   --heading: 180deg;
   position: relative;
   height: 72px;
-  overflow: hidden;
+  overflow: auto hidden;
+  scrollbar-width: none;
   mask-image: linear-gradient(to left, transparent, #000 50px);
 }
 
