@@ -23,6 +23,14 @@ test "the panel, the lanes and the line all show the same advice, and the button
   expect tab.texts(css(".latest b")) == ["112"]
 }
 
+test "the advised lanes are marked separately for parking and for releasing" {
+  tab = open_shift(cramped)
+  expect tab.texts(css(".step b")) == ["Park 113 in lane A", "Release 112 from lane B"]
+  expect tab.is_visible(css("#lane-A .entry.advised"))
+    and tab.is_visible(css("#lane-B .signal.advised"))
+  expect tab.count(css(".advised")) == 2
+}
+
 test "an unavoidable breach is forecast, then announced, and still asked about" {
   tab = open_shift(cramped, [:release(1, []), :park(1), :park(1)])
   expect notice(tab)

@@ -1,4 +1,4 @@
-import test_tabs { BrowserTab, css, open_tab }
+import test_tabs { BrowserTab, css, open_tab, wait }
 import ./desk { lane, open_shift, toasts_say }
 import ./rules/setup { Setup }
 
@@ -17,6 +17,14 @@ test "the first visit takes over a shift that's under way" {
     == ["108 115 125", "112 109 122", "113 111", "110 116", "114 117"]
   expect tab.texts(css(".queue .tag b")) == ["123", "119", "120", "121", "124", "118", "126"]
   expect tab.is_visible("1 at the gate, 11 still in paint")
+}
+
+test "each car shows its options and when it's due, and a lane's front is nearest its signal" {
+  tab = open_tab("/")
+  expect tab.texts(css(".track .car:has([data-option=tow_bar]) b")) == ["115", "122", "111"]
+  expect tab.texts(css("#lane-B .due")) == ["due in 8", "due in 5", "due in 18"]
+  wait(1s)
+  expect tab.bounding_box(css("#car-112")).x > tab.bounding_box(css("#car-109")).x
 }
 
 test "a dragged car joins the back of the lane, and is still there after a reload" {

@@ -57,6 +57,10 @@ test "the report compares a shift with the adviser's, and with no buffer" {
   expect measure(tab, 3) == ["0", "{advised[23].takt - 24}", "6"]
   expect not tab.is_visible(rough)
 
+  bar_width = tab.bounding_box(css(".measure:nth-child(2) .yours .bar")).width
+  longest = tab.bounding_box(css(".measure:nth-child(2) div:last-child > dd > .bar")).width
+  expect (bar_width / longest * 13.0).round() == 5.0
+
   tab.click("Work it again")
   expect lane(tab, "A") == "108 115 125"
 }
