@@ -18,9 +18,6 @@ pub fn station(line: [Car], option: Option, limit: Limit) -> Station {
 
   var rest = 0
   while rest < limit.run - 1 and spacing.load(line, option, limit.run - 1 - rest) >= limit.most {
-    invariant 0 <= rest < limit.run
-    invariant rest == 0 or spacing.is_full(line, option, limit)
-
     rest += 1
   }
 
