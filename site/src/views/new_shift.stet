@@ -28,6 +28,7 @@ pub view NewShift() {
               name="roster"
               aria-label={roster.label}
               checked={@draft.roster == roster}
+              autofocus={@draft.roster == roster}
               on.change={@draft.roster = roster}
             />
             <b>{roster.label}</b>
