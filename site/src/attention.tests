@@ -33,6 +33,17 @@ test "a controller can hold a car in the middle of a lane" {
   expect not tab.is_disabled("Release from lane B")
 }
 
+test "holding a second car, or lifting its hold, leaves the first one held" {
+  tab = open_shift(Setup {}, [:hold(112)])
+  tab.click(css("#car-114"))
+  tab.click("Hold it for 6 takts")
+  expect tab.texts(css(".car.held b")) == ["108", "112", "114"]
+
+  tab.click("Lift the hold on 114")
+  expect tab.texts(css(".car.held b")) == ["108", "112"]
+  expect tab.is_disabled("Release from lane B") and not tab.is_disabled("Release from lane E")
+}
+
 test "overdue cars are listed from the takt after they're due, latest first" {
   tab = open_tab("/")
   release(tab, "B E E C")

@@ -16,6 +16,8 @@ pub fn Hold.covers(self, number: Int, takt: Int) -> Bool {
 }
 
 pub fn is_held(holds: [Hold], number: Int, takt: Int) -> Bool {
+  claim result == any hold in holds { hold.number == number and hold.from <= takt < hold.until }
+
   holds.any(hold => hold.covers(number, takt))
 }
 

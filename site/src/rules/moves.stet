@@ -1,6 +1,7 @@
 // A controller's moves as values, so that they can be planned, saved and played back.
 import json { Json }
 import ./cars { Option }
+import ./holds { is_held }
 import ./orders
 import ./setup { Setup }
 import ./shift { Shift }
@@ -18,6 +19,21 @@ pub type Move =
 pub Move is Json
 
 pub fn Move.make(self, edit shift: Shift) {
+  // No move frees a car, unless it's the one that lifts that car's hold.
+  claim every number: Int, takt: Int {
+    if is_held(old shift.holds, number, takt) and self != :lift_hold(number) {
+      is_held(shift.holds, number, takt)
+    }
+  }
+
+  claim if self is :hold(number) {
+    succeeds and every takt in shift.takt..shift.takt + reported_hold_takts {
+      is_held(shift.holds, number, takt)
+    }
+  }
+
+  claim if self is :lift_hold(number) { succeeds and not is_held(shift.holds, number, shift.takt) }
+
   match self {
     :park(lane) => shift.park(lane)
     :release(lane, accepted) => shift.release(lane, accepted)

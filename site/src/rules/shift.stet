@@ -44,6 +44,10 @@ pub type Shift {
   claim every at, it in @releases {
     it.breaches == spacing.breaches(@line[..@inherited + at], it.car, @limits)
   }
+  // Only lifting a hold can free a car early, even once other moves have been added.
+  claim every method except [lift_hold] {
+    every it in old @holds { @holds.has(it) }
+  }
 
 // How things stand when a controller takes over. Each lane's cars are listed front first.
 pub data Handover {
@@ -180,6 +184,14 @@ pub fn Shift.wait(edit self) {
 // Holds a car from now on, for this many takts.
 pub fn Shift.hold(edit self, number: Int, takts: Size) {
   claim every takt in @takt..@takt + takts { is_held(@holds, number, takt) }
+
+  // Nothing else changes for any car, so none is freed, now or later.
+  claim every other: Int, takt: Int {
+    if other != number or not (@takt <= takt < @takt + takts) {
+      is_held(@holds, other, takt) == is_held(old @holds, other, takt)
+    }
+  }
+
   claim identical(self, Shift { ..old self, holds: @holds })
 
   @holds.push(Hold { number, part: :unnamed, from: @takt, until: @takt + takts })
@@ -188,6 +200,16 @@ pub fn Shift.hold(edit self, number: Int, takts: Size) {
 // Ends a car's hold, since its parts have come.
 pub fn Shift.lift_hold(edit self, number: Int) {
   claim not is_held(@holds, number, @takt)
+
+  // Other cars stay held, and the past doesn't change.
+  claim every other: Int, takt: Int {
+    if other != number or takt < @takt {
+      is_held(@holds, other, takt) == is_held(old @holds, other, takt)
+    }
+  }
+
+  // A shortage that's still to come isn't called off, even for this car.
+  claim every it in old @holds { it.from <= @takt or @holds.has(it) }
   claim identical(self, Shift { ..old self, holds: @holds })
 
   @holds = holds.lifted(@holds, number, @takt)

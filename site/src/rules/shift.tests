@@ -59,3 +59,30 @@ test "a controller can hold a car, and lift the hold" {
   shift.lift_hold(11)
   shift.release(0, [])
 }
+
+test "placing or lifting one car's hold leaves the others held" {
+  var shift = board(["-", "-", "-"], holds: [held(31)])
+  shift.hold(11, 4)
+  shift.hold(21, 4)
+  for lane in 0..3 { expect shift.release(lane, []) fails Refusal.car_held }
+
+  shift.lift_hold(21)
+  for lane in [0, 2] { expect shift.release(lane, []) fails Refusal.car_held }
+  shift.release(1, [])
+}
+
+test "a short hold doesn't cut a longer one short" {
+  var shift = board(["-"], holds: [held(11, until: 9)])
+  shift.hold(11, 2)
+  while shift.must_wait() { shift.wait() }
+  expect shift.takt == 9
+}
+
+test "lifting ends all of a car's holds, but not a shortage that's still to come" {
+  var shift = board(["- -"], holds: [held(12), held(12, from: 2, until: 4)])
+  shift.hold(12, 6)
+  shift.lift_hold(12)
+  shift.release(0, [])
+  while shift.must_wait() { shift.wait() }
+  expect shift.takt == 4
+}
