@@ -35,6 +35,12 @@ pub fn without_buffer(setup: Setup) -> Shift {
 }
 
 pub fn begin_shift(setup: Setup) -> Shift {
+  // The shift has the chosen limits and buffer, all of the last shift's cars, and every shortage.
+  claim result.limits == setup.limits and result.lanes.size == setup.lanes
+  claim every lane in result.lanes { lane.places == setup.places }
+  claim result.line == order_book(setup).line and result.releases.is_empty()
+  claim result.holds == order_book(setup).holds
+
   OrderBook { line, painted, holds } = order_book(setup)
   stock = setup.lanes * setup.places * stock_percent / 100
 

@@ -24,3 +24,31 @@ test "the layout and the limits don't change the cars or the shortages" (setup: 
     == all_cars(usual).map(car => Car { ..car, ready: 0 }).sorted_by(car => car.number)
   expect chosen.holds == usual.holds
 }
+
+test "the lanes were filled in turn as the cars were painted, and the rest come one in each takt" (
+  setup: Setup,
+) {
+  shift = begin_shift(setup)
+  var arrivals = List<Car>()
+  for place in 0..setup.places {
+    for lane in shift.lanes {
+      if lane.cars().get(place) is some(car) { arrivals.push(car) }
+    }
+  }
+
+  painted = order_book(setup).painted
+  expect (arrivals + shift.coming).map(car => car.number) == painted.map(car => car.number)
+  for at, car in shift.coming { expect car.ready == at + 1 }
+}
+
+test "the last shift's cars fill the longest run, and each shortage holds one of this shift's" (
+  setup: Setup,
+) {
+  shift = begin_shift(setup)
+  expect shift.line.size >= spacing.longest_run - 1
+  expect shift.holds.size == setup.roster.shortages
+  for hold in shift.holds {
+    expect 1 <= hold.from < hold.until
+    expect all_cars(shift)[shift.line.size..].any(car => car.number == hold.number)
+  }
+}

@@ -44,6 +44,18 @@ pub type Shift {
   claim every at, it in @releases {
     it.breaches == spacing.breaches(@line[..@inherited + at], it.car, @limits)
   }
+  // No move rewrites the history that those rules are judged by, or changes the limits or the
+  // lanes.
+  claim every method {
+    @limits == old @limits
+      and @line.starts_with(old @line)
+      and @releases.starts_with(old @releases)
+      and @inherited == old @inherited
+      and @lanes.size == old @lanes.size
+      and every at, was in old @lanes {
+        @lanes[at].places == was.places and @lanes[at].entered.starts_with(was.entered)
+      }
+  }
   // Only lifting a hold can free a car early, even once other moves have been added.
   claim every method except [lift_hold] {
     every it in old @holds { @holds.has(it) }
@@ -62,6 +74,18 @@ pub data Handover {
 
 pub fn Shift.new(take handover: Handover) -> Shift {
   require every cars in handover.lanes { cars.size <= handover.places }
+
+  // Each lane's cars count as having entered it in the order that they're listed.
+  claim result.lanes.size == handover.lanes.size
+  claim every at, lane in result.lanes {
+    lane.entered == handover.lanes[at] and lane.gone == 0 and lane.places == handover.places
+  }
+
+  // No hold is forgotten, and the last shift's cars all count toward the limits.
+  claim result.holds == handover.holds
+  claim result.line == handover.line and result.releases.is_empty()
+  claim result.limits == handover.limits
+  claim result.coming == handover.coming and result.takt == handover.takt
 
   Handover { limits, places, lanes: parked, coming, line, holds, takt } = take handover
   lanes = parked.map(cars => Lane(places, cars))
@@ -97,7 +121,11 @@ pub fn Shift.can_release(self, lane: Size) -> Bool {
   lane < @lanes.size and @lanes[lane].front() is some(car) and not @is_held(car)
 }
 
-pub fn Shift.is_over(self) -> Bool { @coming.is_empty() and @lanes.all(lane => lane.is_empty()) }
+pub fn Shift.is_over(self) -> Bool {
+  claim result == (@coming.size == 0 and every lane in @lanes { lane.cars().size == 0 })
+
+  @coming.is_empty() and @lanes.all(lane => lane.is_empty())
+}
 
 // The line only stands still when there's nothing else to do, so nobody can stop it to dodge a
 // limit.
