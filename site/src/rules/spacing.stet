@@ -12,6 +12,12 @@ pub Limit is Json
 pub Limits is Json
 
 pub fn Limits.of(self, option: Option) -> Limit {
+  // The claims about spacing all find their limit here, so a mix-up would be in them too.
+  claim if option == :sunroof { result == @sunroof }
+  claim if option == :tow_bar { result == @tow_bar }
+  claim if option == :hybrid { result == @hybrid }
+  claim if option == :leather { result == @leather }
+
   match option {
     :sunroof => @sunroof
     :tow_bar => @tow_bar
@@ -40,7 +46,7 @@ pub fn breaches(line: [Car], car: Car, limits: Limits) -> List<Option> {
 }
 
 // The rule in the brief's own terms: the cars in `from..to` are a run that's over the limit.
-spec fn is_over(line: [Car], from: Int, to: Int, option: Option, limit: Limit) -> Bool {
+pub spec fn is_over(line: [Car], from: Int, to: Int, option: Option, limit: Limit) -> Bool {
   0 <= from <= to <= line.size
     and to - from <= limit.run
     and line[from..to].count(car => car.options.has(option)) > limit.most

@@ -16,6 +16,10 @@ pub data Station {
 pub fn station(line: [Car], option: Option, limit: Limit) -> Station {
   claim (result.rest > 0) == spacing.is_full(line, option, limit)
 
+  // A station is overloaded just when the latest run is over its limit.
+  claim (result.strain() == :overloaded)
+    == spacing.is_over(line, max(line.size - limit.run, 0), line.size, option, limit)
+
   var rest = 0
   while rest < limit.run - 1 and spacing.load(line, option, limit.run - 1 - rest) >= limit.most {
     rest += 1
