@@ -18,7 +18,26 @@ pub type Move =
 
 pub Move is Json
 
+// The lane and the breaches of each release that has been made.
+spec fn sent(shift: Shift) -> [(Size, List<Option>)] {
+  shift.releases.map(it => (it.lane, it.breaches))
+}
+
+// The same, of each release that these moves ask for.
+spec fn asked(moves: [Move]) -> [(Size, List<Option>)] {
+  moves.flat_map(move => if move is :release(lane, accepted) { [(lane, accepted)] } else { [] })
+}
+
 pub fn Move.make(self, edit shift: Shift) {
+  // Only a release sends a car, and it breaches just the limits that the move names.
+  claim if succeeds { sent(shift) == sent(old shift) + asked([self]) }
+  claim if self is :release(lane, accepted) {
+    succeeds
+      == old (shift.can_release(lane) and accepted == shift.breaches(shift.lanes[lane].cars()[0]))
+  }
+
+  claim if fails { identical(shift, old shift) }
+
   // No move frees a car, unless it's the one that lifts that car's hold.
   claim every number: Int, takt: Int {
     if is_held(old shift.holds, number, takt) and self != :lift_hold(number) {
@@ -50,6 +69,11 @@ pub data Logbook { setup: Setup = Setup {}, moves: List<Move> = [] }
 pub Logbook is Json
 
 pub fn Logbook.replay(self) -> Shift {
+  // Every breach on the board was named by a move in the logbook.
+  claim if succeeds {
+    sent(result) == asked(@moves) and result.limits == @setup.limits
+  }
+
   var shift = orders.begin_shift(@setup)
   for move in @moves { move.make(edit shift) }
   shift

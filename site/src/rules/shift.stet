@@ -175,6 +175,12 @@ pub fn Shift.release(edit self, lane: Size, accepted: [Option]) {
       and @takt == old @takt + 1
   }
 
+  claim if succeeds {
+    @releases
+      == old @releases
+        + [Release { car: old @lanes[lane].cars()[0], lane, takt: old @takt, breaches: accepted }]
+  }
+
   claim @lanes.size == old @lanes.size
   claim every at, other in old @lanes { at == lane or @lanes[at] == other }
   claim @coming == old @coming and @holds == old @holds
