@@ -1,6 +1,8 @@
 // A board of first-in, first-out lanes between a car plant's paint shop and its assembly line.
+import extra/undo
 import widgets/toasts
 import widgets/tooltips
+import ./advice
 import ./commands
 import ./session
 import ./views/advice_panel { AdvicePanel }
@@ -16,6 +18,28 @@ import ./views/notice { Notice }
 import ./views/paint_shop { PaintShop }
 import ./views/report { Report }
 import ./views/top_bar { TopBar }
+
+// A breach is shown before the release. The rules refuse one that the move doesn't name, so these
+// claims say who may name it. They cover every handler and task, including any that's added later.
+claim before session.make(move) {
+  if move is :release(lane, accepted) and not accepted.is_empty() {
+    any session.take_warning() returned some(shown) {
+      shown.lane == lane and shown.breaches == accepted
+    }
+  }
+}
+
+// Only one button can take up a warning, and only the dialog that shows the warning has it.
+claim never uses session.take_warning except [session.accept_breach]
+claim never uses session.accept_breach except [breach_dialog.ReleaseAnyway]
+claim never uses breach_dialog.ReleaseAnyway except [BreachDialog]
+
+// Nothing goes round `make` to put a move in the logbook, or in one that undo would bring back.
+claim never uses session.keep except [session.make, session.begin]
+claim never uses session.switch_to except [session.keep, session.undo, session.redo]
+claim never uses undo.History.record except [session.keep]
+claim never uses undo.History.change
+claim never uses Storage.set except [session.switch_to, advice.set_shown]
 
 view Page() {
   <div class="hall dark" on.keydown={commands.press(event)}>

@@ -63,3 +63,24 @@ test "a warning goes away when another tab changes the board under it" {
   expect not tab.is_visible(css("dialog"))
   expect lane(tab, "B") == "109 122" and lane(tab, "C") == "113 111"
 }
+
+test "one answer accepts one breach, and the same car is asked about again after an undo" {
+  tab = open_tab("/")
+  release(tab, "C")
+  tab.click("Release 113 anyway")
+  release(tab, "D")
+  expect tab.is_visible("Release 110 anyway") and lane(tab, "D") == "110 116"
+
+  tab.click("Keep it back")
+  tab.click("Undo")
+  release(tab, "C")
+  expect tab.is_visible("Release 113 anyway") and lane(tab, "C") == "113 111"
+}
+
+test "a reload doesn't answer a warning" {
+  tab = open_tab("/")
+  tab.press("shift+c")
+  expect tab.is_visible("Release 113 anyway")
+  tab.reload()
+  expect lane(tab, "C") == "113 111" and not tab.is_visible(css("dialog"))
+}

@@ -23,6 +23,13 @@ pub live has_changed_holds = @store.value.moves.any(move => move is :hold(_) | :
 pub live can_undo = @history.can_undo()
 pub live can_redo = @history.can_redo()
 
+// A warning is always about the car that its answer would release, on the board as it is now.
+tested claim if @warning is some(shown) {
+  @shift.can_release(shown.lane)
+    and shown.car == @shift.lanes[shown.lane].cars()[0]
+    and shown.breaches == @shift.breaches(shown.car)
+}
+
 // Another tab has changed the board, so the warning and the undo steps no longer fit it.
 fn start_afresh() {
   @warning = none
@@ -31,29 +38,49 @@ fn start_afresh() {
 
 // A warning is about one car on one board, so it goes whenever the board changes.
 fn switch_to(logbook: Logbook) {
-  @warning = none
+  claim @warning is none
+
   @store.set(logbook)
+  @warning = none
 }
 
 fn keep(logbook: Logbook) {
+  claim before switch_to(kept) { kept == logbook }
+
   @history.record(@store.value)
   switch_to(logbook)
 }
 
-pub fn begin(setup: Setup) { keep(Logbook { setup }) }
+pub fn begin(setup: Setup) {
+  claim before keep(logbook) { logbook.setup == setup and logbook.moves.is_empty() }
+
+  keep(Logbook { setup })
+}
 
 pub fn undo() {
+  claim before switch_to(logbook) {
+    any History<Logbook>.undo(_, restored) returned true { logbook == restored }
+  }
+
   var logbook = copy @store.value
   if @history.undo(edit logbook) { switch_to(logbook) }
 }
 
 pub fn redo() {
+  claim before switch_to(logbook) {
+    any History<Logbook>.redo(_, restored) returned true { logbook == restored }
+  }
+
   var logbook = copy @store.value
   if @history.redo(edit logbook) { switch_to(logbook) }
 }
 
 // Saves the move if the rules allow it, and fails if they don't.
 fn make(move: Move) {
+  claim before keep(logbook) {
+    logbook.setup == old @setup and logbook.moves == old @store.value.moves + [move]
+  }
+
   logbook = Logbook { setup: @setup, moves: @store.value.moves + [move] }
   _ = logbook.replay()
   keep(logbook)
@@ -73,8 +100,19 @@ pub fn ask_to_release(lane: Size) {
   }
 }
 
+// A warning can be answered only once.
+fn take_warning() -> Warning? {
+  claim result == old @warning and @warning is none
+
+  replace(edit @warning, none)
+}
+
 pub fn accept_breach() {
-  shown = replace(edit @warning, none) else return
+  claim before make(move) {
+    old @warning is some(shown) and move == :release(shown.lane, shown.breaches)
+  }
+
+  shown = take_warning() else return
   make(:release(shown.lane, shown.breaches)) catch refusal { explain(refusal, shown.lane) }
 }
 

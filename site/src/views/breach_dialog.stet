@@ -26,11 +26,19 @@ pub view BreachDialog() {
     for option in warning.breaches { <CrowdedRun car={warning.car} option={option}/> }
     <footer>
       <button type="button" autofocus on.click={keep_back()}>"Keep it back"</button>
-      <button type="button" class="danger" on.click={session.accept_breach()}>
-        "Release {warning.car.number} anyway"
-      </button>
+      <ReleaseAnyway car={warning.car}/>
     </footer>
   </dialog.AlertDialog>
+}
+
+// This is the only code that may accept a breach, so it's kept to the one button.
+view ReleaseAnyway(car: Car) {
+  // It can't put up a warning of its own, and answer that before it has been drawn.
+  claim never uses session.ask_to_release
+
+  <button type="button" class="danger" on.click={session.accept_breach()}>
+    "Release {car.number} anyway"
+  </button>
 }
 
 // Autoplay would only ask again.
