@@ -1,5 +1,7 @@
 import ./moves { Move }
-import ./samples { board, held, random_board }
+import ./samples { board, cars, held, random_board, varied_board }
+import ./shift { Handover }
+import ./spacing { Limit, Limits }
 
 test "a breach is unavoidable when every car that can leave would cause one" {
   expect cars_until_breach(board(["s", "t"], line: "st")) == 1
@@ -12,6 +14,28 @@ test "an arriving car is a way out only if it can get to a front" {
   expect not is_breach_unavoidable(board(["s", ""], line: "s", coming: "s s -"))
   expect is_breach_unavoidable(board(["s", ""], line: "s", coming: "s s s -"))
   expect is_breach_unavoidable(board(["s", "s"], line: "s", coming: "-"))
+}
+
+test "in the largest buffer, a car can get to a front from behind as many as the other lanes can take" {
+  for ahead in [25, 26] {
+    lanes: List<List<Car>> = List.filled_by(5, at => cars("s", first: 11 + 10 * at)) + [[]]
+    coming = cars("s ".repeat(ahead) + "-", first: 91)
+    shift = Shift(Handover { limits: samples.limits, places: 6, lanes, coming, line: cars("s") })
+    expect is_breach_unavoidable(shift) == (ahead == 26)
+  }
+}
+
+test "the forecast counts back over the longest run" {
+  limits = Limits { ..samples.limits, sunroof: Limit { most: 1, run: 8 } }
+  handover = Handover { limits, places: 2, lanes: [cars("- s", first: 11)] }
+  expect cars_until_breach(Shift(Handover { ..handover, line: cars("- - - s - - - - -") })) == 2
+  expect cars_until_breach(Shift(Handover { ..handover, line: cars("- - s - - - - - -") })) is none
+}
+
+test "the forecast takes the holds as they stand, though a new one could stop the line in time" {
+  shift = board(["- s", "- -"], line: "s", holds: [held(21, until: 3), held(12, from: 2)])
+  expect cars_until_breach(shift) == 2
+  expect can_stay_clean(shift, 2)
 }
 
 test "a breach is seen coming several cars ahead" {
@@ -51,4 +75,45 @@ test "no sequence of moves escapes a forecast breach, and an immediate one is ne
   }
 
   expect forecasts.size == horizon
+}
+
+fn without_later_holds(shift: Shift) -> Shift {
+  Shift(Handover {
+    limits: shift.limits,
+    places: shift.lanes[0].places,
+    lanes: shift.lanes.map(lane => lane.cars()),
+    coming: shift.coming,
+    line: shift.line,
+    holds: shift.holds.filter(hold => hold.from <= shift.takt),
+  })
+}
+
+fn has_clean_front(shift: Shift) -> Bool {
+  any at, lane in shift.lanes {
+    shift.can_release(at) and shift.breaches(lane.cars()[0]).is_empty()
+  }
+}
+
+test "the forecast is as sound for any buffer and limits, and ignores holds that haven't begun" {
+  set_time_limit(120s)
+  var seen = Map<Text, Int>()
+  for seed in 0..4000 {
+    shift = varied_board(seed)
+    announced = without_later_holds(shift)
+    forecast = cars_until_breach(shift)
+    expect forecast == cars_until_breach(announced)
+    if forecast is some(count) {
+      expect not can_stay_clean(announced, count)
+      seen.get_or_insert("breach in {count}", 0) += 1
+    }
+
+    if not any lane in 0..shift.lanes.size { shift.can_release(lane) } { continue }
+    expect is_breach_unavoidable(shift) == not can_stay_clean(shift, 1)
+    if shift.lanes.any(lane => lane.is_empty()) and not has_clean_front(shift) {
+      seen.get_or_insert("empty lane, unavoidable: {is_breach_unavoidable(shift)}", 0) += 1
+    }
+  }
+
+  // The boards reach each kind of answer often enough to mean something.
+  expect seen.size == horizon + 2 and seen.all((_, count) => count >= 50)
 }

@@ -3,7 +3,8 @@ import random { Rng }
 import ./cars { Car, Option }
 import ./holds { Hold }
 import ./shift { Handover, Shift }
-import ./spacing { Limit, Limits }
+import ./setup { largest_side, smallest_side }
+import ./spacing { Limit, Limits, longest_run }
 
 pub const limits = Limits {
   sunroof: Limit { most: 1, run: 3 },
@@ -55,10 +56,53 @@ pub fn random_board(seed: Int) -> Shift {
   Shift(Handover { limits, places: 2, lanes, coming, line: random_cars(edit rng, 4, 1), holds })
 }
 
-fn random_cars(edit rng: Rng, count: Size, first: Int) -> List<Car> {
+// A board with any buffer and limits that a controller can choose. Some of its holds have ended and
+// some haven't begun, and some of its cars haven't been announced.
+pub fn varied_board(seed: Int) -> Shift {
+  var rng = random.new(seed)
+  places = rng.between(smallest_side, largest_side)
+  demand = [0.25, 0.45, 0.7][rng.below(3)]
+  lanes = List.filled_by(rng.between(smallest_side, largest_side), at => {
+    size = [0, places, places, places - 1, rng.between(1, places)][rng.below(5)]
+    random_cars(edit rng, size, 11 + 10 * at, demand)
+  })
+
+  // The more lanes have room, the fewer cars come, so that a test can try every way to park them.
+  most_coming = [9, 9, 7, 5, 4, 3, 3][lanes.count(cars => cars.size < places)]
+  var coming = random_cars(edit rng, rng.between(0, most_coming), 91, demand)
+  already_painted = rng.between(0, coming.size)
+  for at, edit car in coming { car.ready = at + 2 - already_painted }
+
+  var holds = List<Hold>()
+  scarcity = [0.1, 0.3, 0.9][rng.below(3)]
+  for cars in lanes + [coming] {
+    for at, car in cars {
+      if not rng.chance(if at == 0 { scarcity } else { 0.15 }) { continue }
+      from = if rng.chance(0.8) { rng.between(0, 1) } else { rng.between(2, 4) }
+      holds.push(held(car.number, from: from, until: from + rng.between(1, 9)))
+    }
+  }
+
+  chosen = Limits {
+    sunroof: random_limit(edit rng),
+    tow_bar: random_limit(edit rng),
+    hybrid: random_limit(edit rng),
+    leather: random_limit(edit rng),
+  }
+
+  line = random_cars(edit rng, rng.between(0, 10), 1, demand)
+  Shift(Handover { limits: chosen, places, lanes, coming, line, holds })
+}
+
+fn random_limit(edit rng: Rng) -> Limit {
+  run = rng.between(1, longest_run)
+  Limit { most: rng.between(1, run), run }
+}
+
+fn random_cars(edit rng: Rng, count: Size, first: Int, demand: F64 = 0.25) -> List<Car> {
   List.filled_by(count, at => Car {
     number: first + at,
-    options: Option.all.filter(_ => rng.chance(0.25)),
+    options: Option.all.filter(_ => rng.chance(demand)),
     due: rng.below(8),
   })
 }
