@@ -45,6 +45,18 @@ test "an unavoidable breach is forecast, then announced, and still asked about" 
   expect tab.texts(css(".latest b")) == ["113"]
 }
 
+test "an unavoidable breach is announced while its car is still at the gate" {
+  // Lane A is full behind the held 109, lane B is empty, and 114 is one hybrid too many.
+  tab = open_shift(Setup { ..cramped, book: 3 }, [:release(1, []), :park(0)])
+  expect lane(tab, "A") == "109 110" and lane(tab, "B") == ""
+  expect notice(tab) == "Unavoidable breach. Whichever car leaves next will be over a limit."
+
+  tab.click("Park in lane B")
+  expect notice(tab) == "Unavoidable breach. Every car that can leave now is over a limit."
+  release(tab, "B")
+  expect tab.is_visible("A breach can't be avoided") and tab.is_visible("Release 114 anyway")
+}
+
 test "the line can wait only when every front is held and the gate is clear" {
   tab = open_shift(cramped, [:hold(112)])
   expect not tab.is_visible("Wait a takt")

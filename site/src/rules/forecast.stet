@@ -14,22 +14,54 @@ pub fn is_breach_unavoidable(shift: Shift) -> Bool {
     if shift.can_release(at) { not shift.breaches(lane.cars()[0]).is_empty() }
   }
 
-  spec can_release = any at in 0..shift.lanes.size { shift.can_release(at) }
-  claim if result { can_release and every_front_breaches }
+  claim if result { every_front_breaches }
 
   // Only an empty lane can bring another car to a front.
-  claim if can_release and every_front_breaches and not result {
+  claim if shift.has_car_to_release() and every_front_breaches and not result {
     any lane in shift.lanes { lane.is_empty() }
   }
 
-  var can_go = false
+  if has_way_out(shift) { return false }
+  if shift.has_car_to_release() { return true }
+
+  // The arriving cars might all be parked behind held ones, so that the line waits for a better
+  // car.
+  seen = outlook.known(shift)
+  is_all_known = seen.coming.size == shift.coming.size
+  not might_wait_it_out(seen, if is_all_known { none } else { shift.takt + outlook.notice_takts })
+}
+
+// Whether some car could leave in this takt within every limit.
+fn has_way_out(shift: Shift) -> Bool {
   for at, lane in shift.lanes {
-    if not shift.can_release(at) { continue }
-    if shift.breaches(lane.cars()[0]).is_empty() { return false }
-    can_go = true
+    if shift.can_release(at) and shift.breaches(lane.cars()[0]).is_empty() { return true }
   }
 
-  can_go and not within_reach(shift).any(car => is_fit_to_go(shift, car))
+  within_reach(shift).any(car => is_fit_to_go(shift, car))
+}
+
+// Whether parking and waiting might lead to a way out. There's no saying what could leave after
+// `last_known_takt`.
+fn might_wait_it_out(take shift: Shift, last_known_takt: Int?) -> Bool {
+  while shift.must_wait() {
+    if shift.takt == last_known_takt { return true }
+    shift.wait() catch _ { panic("the line can always wait when it must") }
+  }
+
+  if shift.is_over() or has_way_out(shift) { return true }
+  if shift.has_car_to_release() { return false }
+
+  // Until a car leaves, it only matters whether the arriving one gets a front or goes behind one.
+  at_front = shift.lanes.find_where(lane => lane.is_empty())
+  behind = shift.lanes.find_where(lane => not lane.is_empty() and lane.free_places() > 0)
+  for choice in [at_front, behind] {
+    lane = choice else continue
+    var after = copy shift
+    after.park(lane) catch _ { panic("a car can be parked when there's no other move") }
+    if might_wait_it_out(after, last_known_takt) { return true }
+  }
+
+  false
 }
 
 fn is_fit_to_go(shift: Shift, car: Car) -> Bool {

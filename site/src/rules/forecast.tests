@@ -16,6 +16,31 @@ test "an arriving car is a way out only if it can get to a front" {
   expect is_breach_unavoidable(board(["s", "s"], line: "s", coming: "-"))
 }
 
+test "a breach is unavoidable before the car that will cause it has been parked" {
+  expect cars_until_breach(board(["", ""], line: "s", coming: "s s")) == 1
+  expect cars_until_breach(board(["- - -", ""], line: "s", coming: "s", holds: [held(11)])) == 1
+  expect not is_breach_unavoidable(board(["", ""], line: "s", coming: "s -"))
+}
+
+test "it isn't if that car can be parked behind a held one, until a better car is free" {
+  expect not is_breach_unavoidable(board(["-", ""], line: "s", coming: "s", holds: [held(11)]))
+  expect is_breach_unavoidable(board(["s", ""], line: "s", coming: "s", holds: [held(11)]))
+
+  // The line can only wait until the first of them is free.
+  expect is_breach_unavoidable(board(["-", "s"], line: "s", holds: [held(11), held(21, until: 5)]))
+  expect not is_breach_unavoidable(board(["-", "s"], line: "s", holds: [held(11), held(21)]))
+}
+
+test "nothing is unavoidable once the shift is over, or for a car that hasn't been announced" {
+  expect cars_until_breach(board(["", ""], line: "s")) is none
+  for ready in [7, 8] {
+    coming: List<Car> = [Car { ..samples.car(91, "s"), ready }]
+    shift =
+      Shift(Handover { limits: samples.limits, places: 2, lanes: [[]], coming, line: cars("s") })
+    expect is_breach_unavoidable(shift) == (ready == 7)
+  }
+}
+
 test "in the largest buffer, a car can get to a front from behind as many as the other lanes can take" {
   for ahead in [25, 26] {
     lanes: List<List<Car>> = List.filled_by(5, at => cars("s", first: 11 + 10 * at)) + [[]]
@@ -44,16 +69,19 @@ test "a breach is seen coming several cars ahead" {
   expect cars_until_breach(board(["t - t", "- t"])) == 4
 }
 
-// Tries every legal move by the real rules, parking included.
-fn can_stay_clean(shift: Shift, count: Int) -> Bool {
-  if count == 0 or shift.is_over() { return true }
+// Tries every legal move by the real rules, parking included. Anything may happen after
+// `last_takt`.
+fn can_stay_clean(shift: Shift, count: Int, last_takt: Int = 999) -> Bool {
+  if count == 0 or shift.is_over() or shift.takt > last_takt { return true }
 
   var choices: List<Move> = [:wait]
   for lane in 0..shift.lanes.size { choices += [:park(lane), :release(lane, [])] }
   for move in choices {
     var after = copy shift
     move.make(edit after) catch _ { continue }
-    if can_stay_clean(after, count - (after.line.size - shift.line.size)) { return true }
+    if can_stay_clean(after, count - (after.line.size - shift.line.size), last_takt: last_takt) {
+      return true
+    }
   }
 
   false
@@ -69,9 +97,7 @@ test "no sequence of moves escapes a forecast breach, and an immediate one is ne
       forecasts.add(count)
     }
 
-    if shift.can_release(0) or shift.can_release(1) or shift.can_release(2) {
-      expect is_breach_unavoidable(shift) == not can_stay_clean(shift, 1)
-    }
+    expect is_breach_unavoidable(shift) == not can_stay_clean(shift, 1)
   }
 
   expect forecasts.size == horizon
@@ -107,13 +133,23 @@ test "the forecast is as sound for any buffer and limits, and ignores holds that
       seen.get_or_insert("breach in {count}", 0) += 1
     }
 
-    if not any lane in 0..shift.lanes.size { shift.can_release(lane) } { continue }
-    expect is_breach_unavoidable(shift) == not can_stay_clean(shift, 1)
+    // The paint shop has announced the cars that are ready by takt 7.
+    last_takt = if shift.coming.any(car => car.ready > 7) { 7 } else { 999 }
+    is_unavoidable = is_breach_unavoidable(shift)
+    expect is_unavoidable == not can_stay_clean(announced, 1, last_takt: last_takt)
+    expect is_unavoidable == (forecast == 1)
     if shift.lanes.any(lane => lane.is_empty()) and not has_clean_front(shift) {
-      seen.get_or_insert("empty lane, unavoidable: {is_breach_unavoidable(shift)}", 0) += 1
+      seen.get_or_insert("empty lane: {shift.has_car_to_release()}, {is_unavoidable}", 0) += 1
     }
+
+    if shift.must_wait() {
+      seen.get_or_insert("standing still: {is_unavoidable}", 0) += 1
+    }
+
+    // The line can't wait now, so no later hold could make a difference.
+    if shift.has_car_to_release() { expect is_unavoidable == not can_stay_clean(shift, 1) }
   }
 
   // The boards reach each kind of answer often enough to mean something.
-  expect seen.size == horizon + 2 and seen.all((_, count) => count >= 50)
+  expect seen.size == horizon + 6 and seen.all((_, count) => count >= 50)
 }

@@ -121,6 +121,12 @@ pub fn Shift.can_release(self, lane: Size) -> Bool {
   lane < @lanes.size and @lanes[lane].front() is some(car) and not @is_held(car)
 }
 
+pub fn Shift.has_car_to_release(self) -> Bool {
+  claim result == any lane in 0..@lanes.size { @can_release(lane) }
+
+  @lanes.any(lane => lane.front() is some(car) and not @is_held(car))
+}
+
 pub fn Shift.is_over(self) -> Bool {
   claim result == (@coming.size == 0 and every lane in @lanes { lane.cars().size == 0 })
 

@@ -18,7 +18,11 @@ pub view Notice() {
     } else if @cars_until_breach is some(count) {
       <p class.now={count == 1}>
         <Icon name={icons.triangle_alert}/>
-        if count == 1 {
+        if count == 1 and not session.shift.has_car_to_release() {
+          <span>
+            <b>"Unavoidable breach. "</b>"Whichever car leaves next will be over a limit."
+          </span>
+        } else if count == 1 {
           <span><b>"Unavoidable breach. "</b>"Every car that can leave now is over a limit."</span>
         } else {
           <span>
