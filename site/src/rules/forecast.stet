@@ -4,6 +4,7 @@ import ./holds { is_held }
 import ./outlook
 import ./shift { Shift }
 import ./spacing
+import ./way_out
 
 // How many releases ahead the forecast looks.
 const horizon = 4
@@ -16,12 +17,16 @@ pub fn is_breach_unavoidable(shift: Shift) -> Bool {
 
   claim if result { every_front_breaches }
 
+  // way_out.stet proves that this is just when the real moves can't get round the breach.
+  claim if result { not way_out.exists(shift) }
+  claim if shift.has_car_to_release() { result == not way_out.exists(shift) }
+
   // Only an empty lane can bring another car to a front.
   claim if shift.has_car_to_release() and every_front_breaches and not result {
     any lane in shift.lanes { lane.is_empty() }
   }
 
-  if has_way_out(shift) { return false }
+  if way_out.exists(shift) { return false }
   if shift.has_car_to_release() { return true }
 
   // The arriving cars might all be parked behind held ones, so that the line waits for a better
@@ -29,15 +34,6 @@ pub fn is_breach_unavoidable(shift: Shift) -> Bool {
   seen = outlook.known(shift)
   is_all_known = seen.coming.size == shift.coming.size
   not might_wait_it_out(seen, if is_all_known { none } else { shift.takt + outlook.notice_takts })
-}
-
-// Whether some car could leave in this takt within every limit.
-fn has_way_out(shift: Shift) -> Bool {
-  for at, lane in shift.lanes {
-    if shift.can_release(at) and shift.breaches(lane.cars()[0]).is_empty() { return true }
-  }
-
-  within_reach(shift).any(car => is_fit_to_go(shift, car))
 }
 
 // Whether parking and waiting might lead to a way out. There's no saying what could leave after
@@ -48,7 +44,7 @@ fn might_wait_it_out(take shift: Shift, last_known_takt: Int?) -> Bool {
     shift.wait() catch _ { panic("the line can always wait when it must") }
   }
 
-  if shift.is_over() or has_way_out(shift) { return true }
+  if shift.is_over() or way_out.exists(shift) { return true }
   if shift.has_car_to_release() { return false }
 
   // Until a car leaves, it only matters whether the arriving one gets a front or goes behind one.
@@ -62,18 +58,6 @@ fn might_wait_it_out(take shift: Shift, last_known_takt: Int?) -> Bool {
   }
 
   false
-}
-
-fn is_fit_to_go(shift: Shift, car: Car) -> Bool {
-  car.ready <= shift.takt and not shift.is_held(car) and shift.breaches(car).is_empty()
-}
-
-// A car from the paint shop can get to the front of an empty lane, as long as the other lanes have
-// room for those that are ahead of it.
-fn within_reach(shift: Shift) -> [Car] {
-  empty = shift.lanes.first_where(lane => lane.is_empty()) else return []
-  room_elsewhere = shift.lanes.sum(lane => lane.free_places()) - empty.places
-  shift.coming[..min(room_elsewhere + 1, shift.coming.size)]
 }
 
 // Returns n if one of the next n cars is sure to breach a limit, as far as anyone knows yet.

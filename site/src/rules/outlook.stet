@@ -21,7 +21,7 @@ pub fn known(shift: Shift) -> Shift {
 
   Shift(Handover {
     limits: shift.limits,
-    places: shift.lanes.first()?.places else 0,
+    places: shift.lanes.first()?.places else 1,
     lanes: shift.lanes.map(lane => lane.cars()),
     coming: shift.coming.filter(car => car.ready <= shift.takt + notice_takts),
     line: shift.line[max(shift.line.size - longest_run, 0)..],

@@ -29,6 +29,8 @@ pub type Shift {
   pub readonly inherited: Size,
   pub readonly releases: List<Release>,
 }
+  // The lanes are all the same length.
+  claim every lane in @lanes { lane.places > 0 and lane.places == @lanes[0].places }
   // Cars leave each lane in exactly the order that they entered it.
   claim every at, lane in @lanes {
     @releases.filter(it => it.lane == at).map(it => it.car) == lane.entered[..lane.gone]
@@ -73,6 +75,7 @@ pub data Handover {
 }
 
 pub fn Shift.new(take handover: Handover) -> Shift {
+  require handover.places > 0
   require every cars in handover.lanes { cars.size <= handover.places }
 
   // Each lane's cars count as having entered it in the order that they're listed.
@@ -127,6 +130,8 @@ pub fn Shift.has_car_to_release(self) -> Bool {
   @lanes.any(lane => lane.front() is some(car) and not @is_held(car))
 }
 
+pub spec fn Shift.free_places(self) -> Int { @lanes.sum(lane => lane.free_places()) }
+
 pub fn Shift.is_over(self) -> Bool {
   claim result == (@coming.size == 0 and every lane in @lanes { lane.cars().size == 0 })
 
@@ -158,6 +163,7 @@ pub fn Shift.park(edit self, lane: Size) {
   claim if succeeds {
     @lanes[lane].cars() == old @lanes[lane].cars() + [old @coming[0]]
       and @coming == old @coming[1..]
+      and @free_places() == old @free_places() - 1
   }
 
   claim @lanes.size == old @lanes.size
