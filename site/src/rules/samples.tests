@@ -94,7 +94,7 @@ pub fn varied_board(seed: Int) -> Shift {
   Shift(Handover { limits: chosen, places, lanes, coming, line, holds })
 }
 
-fn random_limit(edit rng: Rng) -> Limit {
+pub fn random_limit(edit rng: Rng) -> Limit {
   run = rng.between(1, longest_run)
   Limit { most: rng.between(1, run), run }
 }

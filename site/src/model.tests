@@ -1,0 +1,219 @@
+// Works shifts at random on the page, and compares what it shows with a plain model of the brief.
+// The model takes its opening board from the rules, and shares nothing else with them.
+import random
+import test_tabs { BrowserTab, css }
+import ./desk { open_shift }
+import ./rules/cars { Car, Option }
+import ./rules/holds { Hold }
+import ./rules/orders
+import ./rules/samples { random_limit }
+import ./rules/setup { Setup }
+import ./rules/spacing { Limit, Limits }
+
+with test_tabs
+
+const letters = ["A", "B", "C", "D", "E", "F"]
+const no_way_out = "Every car that can leave now would breach a limit."
+
+const through_empty_lane =
+  "A car at the gate could go through an empty lane, and leave within every limit."
+
+type Model {
+  limits: List<(Option, Limit)>,
+  places: Int,
+  lanes: List<List<Car>>,
+  coming: List<Car>,
+  line: List<Car>,
+  holds: List<Hold>,
+  takt: Int = 1,
+  breaches: Int = 0,
+}
+
+fn Model.new(setup: Setup) -> Model {
+  shift = orders.begin_shift(setup)
+  Limits { sunroof, tow_bar, hybrid, leather } = setup.limits
+  Model {
+    limits: [(:sunroof, sunroof), (:tow_bar, tow_bar), (:hybrid, hybrid), (:leather, leather)],
+    places: setup.places,
+    lanes: shift.lanes.map(lane => lane.cars()),
+    coming: shift.coming,
+    line: shift.line,
+    holds: shift.holds,
+  }
+}
+
+fn Model.is_held(self, car: Car) -> Bool {
+  @holds.any(hold => hold.number == car.number and hold.from <= @takt < hold.until)
+}
+
+fn Model.can_park(self, lane: Size) -> Bool {
+  @coming.first() is some(car) and car.ready <= @takt and @lanes[lane].size < @places
+}
+
+fn Model.can_release(self, lane: Size) -> Bool {
+  @lanes[lane].first() is some(car) and not @is_held(car)
+}
+
+// What the dialog should say of each limit that this car would breach.
+fn Model.warnings(self, car: Car) -> List<Text> {
+  line = @line + [car]
+  var found = List<Text>()
+  for (option, limit) in @limits {
+    run = line[max(line.size - limit.run, 0)..]
+    count = run.count(it => it.options.has(option))
+    if car.options.has(option) and count > limit.most {
+      found.push(
+        "{option.label}: {count} in a run of {run.size}. The limit is {limit.most} in {limit.run}."
+      )
+    }
+  }
+
+  found
+}
+
+// Tries every way of parking the cars at the gate.
+fn Model.can_release_cleanly(self) -> Bool {
+  for at, lane in @lanes {
+    if @can_release(at) and @warnings(lane[0]).is_empty() { return true }
+  }
+
+  if not @lanes.any(lane => lane.is_empty()) { return false }
+  for at in 0..@lanes.size {
+    if not @can_park(at) { continue }
+    var after = copy self
+    after.lanes[at].push(after.coming.remove(0))
+    if after.can_release_cleanly() { return true }
+  }
+
+  false
+}
+
+// A warning's heading, and its sentence about a way out.
+fn Model.verdict(self) -> (Text, Text) {
+  if not @can_release_cleanly() { return ("A breach can't be avoided", no_way_out) }
+  for at, lane in @lanes {
+    if @can_release(at) and @warnings(lane[0]).is_empty() {
+      return (
+        "This breach can be avoided",
+        "Car {lane[0].number} in lane {letters[at]} could leave within every limit.",
+      )
+    }
+  }
+
+  ("This breach can be avoided", through_empty_lane)
+}
+
+fn Model.park(edit self, tab: BrowserTab, lane: Size) {
+  tab.press_in("Park in lane {letters[lane]}", "enter")
+  if @can_park(lane) { @lanes[lane].push(@coming.remove(0)) }
+}
+
+// Returns what the warning said of a way out, if there was a warning.
+fn Model.release(edit self, tab: BrowserTab, lane: Size, accepts: Bool) -> Text? {
+  car = copy try @lanes[lane].first()
+  tab.press_in("Release from lane {letters[lane]}", "enter")
+  if @is_held(car) { return none }
+
+  warnings = @warnings(car)
+  expect tab.texts(css("dialog figcaption")) == warnings
+  var said: Text? = none
+  if not warnings.is_empty() {
+    @expect_shown(tab)  // The car hasn't gone yet.
+    (heading, advice) = @verdict()
+    expect tab.texts(css("dialog h2, dialog .way-out")) == [heading, advice]
+    said = advice
+    tab.click(if accepts { "Release {car.number} anyway" } else { "Keep it back" })
+    if not accepts { return said }
+  }
+
+  @line.push(@lanes[lane].remove(0))
+  @breaches += warnings.size
+  @takt += 1
+  said
+}
+
+fn Model.hold_or_lift(edit self, tab: BrowserTab, car: Car) {
+  tab.click(css("#car-{car.number}"))
+  if @is_held(car) {
+    tab.click("The parts have come")
+    takt = @takt
+    @holds.retain(hold => hold.number != car.number or hold.from > takt)
+  } else {
+    tab.click("Hold it for 6 takts")
+    @holds.push(Hold { number: car.number, part: :unnamed, from: @takt, until: @takt + 6 })
+  }
+}
+
+fn Model.wait(edit self, tab: BrowserTab) {
+  tab.press("w")
+  if every lane in 0..@lanes.size { not @can_park(lane) and not @can_release(lane) } { @takt += 1 }
+}
+
+fn numbers(cars: [Car]) -> List<Text> { cars.map(car => "{car.number}") }
+
+fn Model.expect_shown(self, tab: BrowserTab) {
+  var held = List<Car>(), trapped = List<Car>(), waiting = List<Car>()
+  for at, lane in @lanes {
+    expect tab.texts(css("#lane-{letters[at]} .track .tag b")) == numbers(lane)
+    for place, car in lane {
+      waiting.push(car)
+      if @is_held(car) { held.push(car) }
+      if lane[..place].any(ahead => @is_held(ahead)) { trapped.push(car) }
+    }
+  }
+
+  expect tab.texts(css(".track .car.held b")) == numbers(held)
+  expect tab.texts(css(".track .car.trapped b")) == numbers(trapped)
+  expect tab.texts(css(".sent b")) == numbers(@line)
+  expect tab.texts(css("#held .blockage b")) == numbers(held + @coming.filter(car => @is_held(car)))
+
+  overdue = (waiting + @coming).filter(car => car.due < @takt).sorted_by(car => car.due)
+  expect tab.texts(css("#overdue b")) == numbers(overdue)
+
+  overloaded = @limits.filter(((option, limit)) => {
+    @line[max(@line.size - limit.run, 0)..].count(car => car.options.has(option)) > limit.most
+  })
+
+  expect tab.texts(css("#overloaded b")) == overloaded.map(((option, _)) => copy option.label)
+
+  score = tab.texts(css("header dd"))
+  expect (score[0], score[2]) == ("{@takt}", "{@breaches}")
+}
+
+test "the page agrees with a plain model, and shows every breach before its release" {
+  set_time_limit(180s)
+  var verdicts = Set<Text>()
+  for book, (lanes, places) in [(2, 2), (3, 2), (2, 6), (6, 6)] {
+    var rng = random.new(book)
+    limits = Limits {
+      sunroof: random_limit(edit rng),
+      tow_bar: random_limit(edit rng),
+      hybrid: random_limit(edit rng),
+      leather: Limit { most: 1, run: 2 + 2 * book },
+    }
+
+    setup = Setup { roster: :night, book: book + 1, lanes, places, limits }
+    var model = Model(setup)
+    tab = open_shift(setup)
+
+    // The adviser's search would take most of the time.
+    if tab.is_checked("Show advice") { tab.click("Show advice") }
+    for _ in 0..70 {
+      lane = rng.below(lanes)
+      match rng.below(10) {
+        0..=2 => model.park(tab, lane)
+        3..=7 => if model.release(tab, lane, rng.chance(0.7)) is some(said) { verdicts.add(said) }
+        8 => if rng.choice(model.lanes[lane]) is some(car) { model.hold_or_lift(tab, copy car) }
+        else => model.wait(tab)
+      }
+
+      expect not tab.is_visible(css("dialog"))
+      model.expect_shown(tab)
+    }
+
+    tab.close()
+  }
+
+  // Each kind of warning came up.
+  expect verdicts.has(no_way_out) and verdicts.has(through_empty_lane) and verdicts.size > 2
+}
