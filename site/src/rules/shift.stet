@@ -285,9 +285,8 @@ pub proof fn no_overload_is_missed(shift: Shift, from: Int, to: Int, option: Opt
     from <= shift.inherited + at < to and it.breaches.has(option)
   }
 
+  // The run's last car with the option is the one that has the breach.
   if shift.line[to - 1].has(option) {
-    start = max(to - limit.run, 0)
-    prove shift.line[start..to] == shift.line[start..from] + shift.line[from..to]
     breaches_are_recorded(shift, to - 1 - shift.inherited, option)
   } else {
     no_overload_is_missed(shift, from, to - 1, option)

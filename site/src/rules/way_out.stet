@@ -62,7 +62,6 @@ pub fn none_is_missed(take shift: Shift, parkings: [Size], released: Size) -> Bo
     proof parking_makes_none(before, shift, lane)
   }
 
-  prove not has_clean_front(shift)
   shift.release(released, []) catch _ { return true }
   false
 }

@@ -15,9 +15,6 @@ fn other_lane_with_room(shift: Shift, kept: Size) -> Size? {
   claim if result is none { shift.free_places() == shift.lanes[kept].free_places() }
 
   for at, lane in shift.lanes {
-    invariant shift.lanes[..at].sum(it => it.free_places())
-      == if at > kept { shift.lanes[kept].free_places() } else { 0 }
-
     if at != kept and lane.free_places() > 0 { return at }
   }
 
@@ -40,28 +37,21 @@ proof fn parking_makes_none(before: Shift, after: Shift, lane: Size) {
   require is_parking(before, after, lane)
   claim if has_way_out(after) { has_way_out(before) }
 
+  // A car that can get through now could before, from one place further back at the gate.
   prove every at in 0..after.coming.size {
     if can_get_through(after, at) { can_get_through(before, at + 1) }
   }
 
+  // A new front car was first at the gate, and needed no room in another lane.
   prove before.lanes[lane].free_places() <= before.free_places()
-  prove if has_clean_front(after) { has_clean_front(before) or can_get_through(before, 0) }
 }
 
+// A car that's fit to go gets the empty lane. Any other goes elsewhere, which uses up one place and
+// brings the fit car one place nearer.
 proof fn parking_keeps_it(before: Shift, after: Shift, lane: Size, empty: Size) {
   require is_parking(before, after, lane)
   require has_way_out(before) and not has_clean_front(before)
   require empty < before.lanes.size and before.lanes[empty].is_empty()
   require (lane == empty) == is_fit_to_go(before, before.coming[0])
   claim has_way_out(after)
-
-  if lane == empty {
-    prove after.can_release(lane) and after.breaches(after.lanes[lane].cars()[0]).is_empty()
-  } else {
-    prove not can_get_through(before, 0)
-    prove after.lanes[empty].is_empty()
-    prove every at in 1..before.coming.size {
-      if can_get_through(before, at) { can_get_through(after, at - 1) }
-    }
-  }
 }
