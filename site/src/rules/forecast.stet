@@ -62,6 +62,8 @@ fn might_wait_it_out(take shift: Shift, last_known_takt: Int?) -> Bool {
 
 // Returns n if one of the next n cars is sure to breach a limit, as far as anyone knows yet.
 pub fn cars_until_breach(shift: Shift) -> Int? {
+  claim (result == 1) == is_breach_unavoidable(shift)
+
   if is_breach_unavoidable(shift) { return 1 }
 
   seen = outlook.known(shift)

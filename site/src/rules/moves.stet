@@ -36,6 +36,13 @@ pub fn Move.make(self, edit shift: Shift) {
       == old (shift.can_release(lane) and accepted == shift.breaches(shift.lanes[lane].cars()[0]))
   }
 
+  claim if self is :park(lane) {
+    succeeds == old shift.can_park(lane)
+      and (fails
+        or shift.lanes[lane].cars() == old shift.lanes[lane].cars() + [old shift.coming[0]])
+  }
+
+  claim if self is :wait { succeeds == old shift.must_wait() }
   claim if fails { identical(shift, old shift) }
 
   // No move frees a car, unless it's the one that lifts that car's hold.
