@@ -27,6 +27,7 @@ type Model {
   holds: List<Hold>,
   takt: Int = 1,
   breaches: Int = 0,
+  most_breaches_at_once: Int = 0,
 }
 
 fn Model.new(setup: Setup) -> Model {
@@ -128,6 +129,7 @@ fn Model.release(edit self, tab: BrowserTab, lane: Size, accepts: Bool) -> Text?
 
   @line.push(@lanes[lane].remove(0))
   @breaches += warnings.size
+  @most_breaches_at_once = max(@most_breaches_at_once, warnings.size)
   @takt += 1
   said
 }
@@ -182,11 +184,11 @@ fn Model.expect_shown(self, tab: BrowserTab) {
 
 test "the page agrees with a plain model, and shows every breach before its release" {
   set_time_limit(180s)
-  var verdicts = Set<Text>()
+  var verdicts = Set<Text>(), most_at_once = 0
   for book, (lanes, places) in [(2, 2), (3, 2), (2, 6), (6, 6)] {
     var rng = random.new(book)
     limits = Limits {
-      sunroof: random_limit(edit rng),
+      sunroof: Limit { most: 1, run: 8 - 2 * book },
       tow_bar: random_limit(edit rng),
       hybrid: random_limit(edit rng),
       leather: Limit { most: 1, run: 2 + 2 * book },
@@ -211,9 +213,11 @@ test "the page agrees with a plain model, and shows every breach before its rele
       model.expect_shown(tab)
     }
 
+    most_at_once = max(most_at_once, model.most_breaches_at_once)
     tab.close()
   }
 
   // Each kind of warning came up.
   expect verdicts.has(no_way_out) and verdicts.has(through_empty_lane) and verdicts.size > 2
+  expect most_at_once >= 2
 }

@@ -50,6 +50,14 @@ test "in the largest buffer, a car can get to a front from behind as many as the
   }
 }
 
+test "the search through waits stays small in the largest buffer, with a whole shift at the gate" {
+  lanes: List<List<Car>> = List.filled(6, List<Car>())
+  holds = List.filled_by(6, at => held(91 + 3 * at, until: 20 + at))
+  coming = cars("s ".repeat(48), first: 91)
+  handover = Handover { limits: samples.limits, places: 6, lanes, coming, line: cars("s"), holds }
+  expect is_breach_unavoidable(Shift(handover))
+}
+
 test "the forecast counts back over the longest run" {
   limits = Limits { ..samples.limits, sunroof: Limit { most: 1, run: 8 } }
   handover = Handover { limits, places: 2, lanes: [cars("- s", first: 11)] }
