@@ -1,8 +1,9 @@
 // Several tabs share the one saved shift.
 import json
-import test_tabs { BrowserTab, css, open_tab }
-import ./desk { lane, release }
+import test_tabs { BrowserTab, css, open_tab, wait }
+import ./desk { lane, open_shift, release, toasts_say }
 import ./rules/moves { Logbook }
+import ./rules/setup { Setup }
 
 with test_tabs
 
@@ -17,4 +18,50 @@ test "a car that another tab has just held isn't released" {
   release(tab, "B")
   expect lane(tab, "B") == "112 109 122"
   expect tab.texts(css(".car.held b")) == ["108", "112"]
+}
+
+type Change = park | release | breach | hold | lift | wait | advice | autoplay | undo | redo | begin
+
+// Each change can be made on the board that this opens.
+fn open_for(change: Change) -> BrowserTab {
+  if change == :wait {
+    return open_shift(Setup { lanes: 2, places: 2 }, [:hold(112), :park(0)])
+  }
+
+  tab = open_tab("/")
+  for key in ["d", "shift+b", "ctrl+z"] { tab.press(key) }
+  if change == :park { tab.press("ctrl+z") }
+  tab
+}
+
+fn make(tab: BrowserTab, change: Change) {
+  steps: List<Text> = match change {
+    :park => ["Park in lane C"]
+    :release => ["Release from lane B"]
+    :breach => ["Release from lane C", "Release 113 anyway"]
+    :hold => [css("#car-112"), "Hold it for 6 takts"]
+    :lift => ["Lift the hold on 108"]
+    :wait => ["Wait a takt"]
+    :advice => ["Follow advice"]
+    :autoplay => ["Autoplay"]
+    :undo => ["Undo"]
+    :redo => ["Redo"]
+    :begin => ["New shift", "Start shift"]
+  }
+
+  for step in steps { tab.click(step) }
+  wait(700ms)
+}
+
+test "no change is saved over a shift that this tab hasn't seen" {
+  change = each(Change.all)
+  tab = open_for(change)
+  theirs = Logbook { setup: Setup { book: 7 }, moves: [:park(4)] }
+  save_unheard(tab, theirs)
+  make(tab, change)
+
+  expect tab.stored(:local, "shift") == json.encode(theirs)
+  expect tab.is_visible("Early shift, order book 7")
+  expect tab.is_disabled("Undo") and tab.is_disabled("Redo")
+  expect toasts_say(tab, "Another tab has changed the board, so that wasn't done.")
 }
