@@ -4,6 +4,7 @@ import widgets/toasts
 import widgets/tooltips
 import ./advice
 import ./commands
+import ./rules/moves { Logbook }
 import ./session
 import ./views/advice_panel { AdvicePanel }
 import ./views/assembly { Assembly }
@@ -21,7 +22,7 @@ import ./views/top_bar { TopBar }
 
 // A breach is shown before the release. The rules refuse one that the move doesn't name, so these
 // claims say who may name it. They cover every handler and task, including any that's added later.
-claim before session.make(move) {
+claim before session.with_move(move) {
   if move is :release(lane, accepted) and not accepted.is_empty() {
     any session.take_warning() returned some(shown) {
       shown.lane == lane and shown.breaches == accepted
@@ -33,6 +34,14 @@ claim before session.make(move) {
 claim never uses session.take_warning except [session.accept_breach]
 claim never uses session.accept_breach except [breach_dialog.ReleaseAnyway]
 claim never uses breach_dialog.ReleaseAnyway except [BreachDialog]
+
+// What's saved is a new shift, the last one with one more move, or what undo or redo brought back.
+claim before session.switch_to(logbook) {
+  logbook.moves.is_empty()
+    or (any session.with_move(_) returned longer { logbook == longer })
+    or (any undo.History<Logbook>.undo(_, restored) returned true { logbook == restored })
+    or (any undo.History<Logbook>.redo(_, restored) returned true { logbook == restored })
+}
 
 // Nothing goes round `make` to put a move in the logbook, or in one that undo would bring back.
 claim never uses session.keep except [session.make, session.begin]

@@ -40,51 +40,50 @@ fn start_afresh() {
 fn switch_to(logbook: Logbook) {
   claim @warning is none
 
-  @store.set(logbook)
+  // If another tab has saved something that this one hadn't heard of, that stays and is shown.
+  seen = copy @store.value
+  is_saved = @store.change(saved => {
+    is_as_seen = saved == seen
+    if is_as_seen { saved = copy logbook }
+    is_as_seen
+  })
+
+  if not is_saved {
+    toasts.show("Another tab has changed the board, so that wasn't done.", kind: :warning)
+  }
+
   @warning = none
 }
 
 fn keep(logbook: Logbook) {
-  claim before switch_to(kept) { kept == logbook }
-
   @history.record(@store.value)
   switch_to(logbook)
 }
 
-pub fn begin(setup: Setup) {
-  claim before keep(logbook) { logbook.setup == setup and logbook.moves.is_empty() }
-
-  keep(Logbook { setup })
-}
+pub fn begin(setup: Setup) { keep(Logbook { setup }) }
 
 pub fn undo() {
-  claim before switch_to(logbook) {
-    any History<Logbook>.undo(_, restored) returned true { logbook == restored }
-  }
-
   var logbook = copy @store.value
   if @history.undo(edit logbook) { switch_to(logbook) }
 }
 
 pub fn redo() {
-  claim before switch_to(logbook) {
-    any History<Logbook>.redo(_, restored) returned true { logbook == restored }
-  }
-
   var logbook = copy @store.value
   if @history.redo(edit logbook) { switch_to(logbook) }
 }
 
-// Saves the move if the rules allow it, and fails if they don't.
-fn make(move: Move) {
-  claim before keep(logbook) {
-    logbook.setup == old @setup and logbook.moves == old @store.value.moves + [move]
+// The logbook with one more move. It fails if the rules refuse that move.
+fn with_move(move: Move) -> Logbook {
+  claim if succeeds {
+    result.setup == old @setup and result.moves == old @store.value.moves + [move]
   }
 
   logbook = Logbook { setup: @setup, moves: @store.value.moves + [move] }
   _ = logbook.replay()
-  keep(logbook)
+  logbook
 }
+
+fn make(move: Move) { keep(with_move(move)) }
 
 pub fn park(lane: Size) {
   make(:park(lane)) catch refusal { explain(refusal, lane) }
@@ -108,10 +107,6 @@ fn take_warning() -> Warning? {
 }
 
 pub fn accept_breach() {
-  claim before make(move) {
-    old @warning is some(shown) and move == :release(shown.lane, shown.breaches)
-  }
-
   shown = take_warning() else return
   make(:release(shown.lane, shown.breaches)) catch refusal { explain(refusal, shown.lane) }
 }
