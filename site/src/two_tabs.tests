@@ -65,3 +65,17 @@ test "no change is saved over a shift that this tab hasn't seen" {
   expect tab.is_disabled("Undo") and tab.is_disabled("Redo")
   expect toasts_say(tab, "Another tab has changed the board, so that wasn't done.")
 }
+
+test "autoplay in a forgotten tab doesn't work a shift that's begun in another" {
+  forgotten = open_tab("/")
+  forgotten.click("Autoplay")
+  wait(1500ms)
+  forgotten.hide()
+
+  tab = open_tab("/")
+  make(tab, :begin)
+  wait(5s)
+  expect tab.texts(css("header dd"))[1] == "0 of 24"
+  tab.click("Undo")
+  expect lane(tab, "B") == "109 122 123"
+}
