@@ -88,3 +88,14 @@ test "autoplay works a whole shift, and matches the adviser" {
   wait(5s)
   expect tab.texts(css("header dd"))[1] == "0 of 24"
 }
+
+test "autoplay stops when the shift ends, even if the last car was sent by hand" {
+  set_time_limit(120s)
+  moves = careless_moves(Setup {})
+  tab = open_shift(Setup {}, moves[..moves.size - 1])
+  tab.click("Autoplay")
+  tab.click("Release from lane A")
+  tab.click("Work it again")
+  wait(5s)
+  expect tab.texts(css("header dd"))[1] == "0 of 24"
+}

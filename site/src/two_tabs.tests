@@ -79,3 +79,24 @@ test "autoplay in a forgotten tab doesn't work a shift that's begun in another" 
   tab.click("Undo")
   expect lane(tab, "B") == "109 122 123"
 }
+
+test "autoplay stops at any change that's made by hand in another tab" {
+  change = each(Change.all.filter(it => it != :autoplay))
+  tab = open_for(change)
+  playing = open_tab("/")
+  playing.click("Autoplay")
+  make(tab, change)
+
+  saved = tab.stored(:local, "shift")
+  wait(3s)
+  expect tab.stored(:local, "shift") == saved
+  expect playing.is_visible("Autoplay")
+}
+
+test "of several tabs that start autoplay at once, one carries on" {
+  tabs = List.filled_by(3, _ => open_tab("/"))
+  for tab in tabs { tab.click("Autoplay") }
+  wait(1500ms)
+  expect tabs.count(tab => tab.is_visible("Pause")) == 1
+  for tab in tabs { expect lane(tab, "B") == "109 122 123" }
+}
