@@ -13,6 +13,8 @@ live shown = storage.slot("shows-advice", true)
 pub live is_shown = @shown.value
 live current = if @is_shown { adviser.advise(session.shift) } else { Advice {} }
 
+live has_next_move = @current.next is not none
+
 pub live park = @current.park
 pub live plan = @current.releases
 
@@ -33,7 +35,7 @@ pub fn follow() {
   }
 }
 
-pub fn toggle_autoplay() { @is_autoplaying = @is_shown and not @is_autoplaying }
+pub fn toggle_autoplay() { @is_autoplaying = @has_next_move and not @is_autoplaying }
 
 pub fn pause() { @is_autoplaying = false }
 
@@ -41,10 +43,15 @@ pub fn pause() { @is_autoplaying = false }
 task autoplay {
   run while @is_autoplaying and session.warning is none
 
-  while @current.next is not none {
+  loop {
     await sleep(autoplay_pace)
     follow()
   }
+}
+
+// Autoplay mustn't run on into the next shift, or play over what's done in another tab.
+task stop_autoplay {
+  restart on @has_next_move, session.changes_by_other_tabs
 
   pause()
 }

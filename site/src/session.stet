@@ -12,6 +12,7 @@ import ./rules/shift { Refusal }
 pub data Warning { lane: Size, car: Car, breaches: List<Option> }
 
 pub var warning: Warning? = none
+pub var changes_by_other_tabs = 0
 var history = History<Logbook>.new()
 
 live store =
@@ -34,6 +35,7 @@ tested claim if @warning is some(shown) {
 fn start_afresh() {
   @warning = none
   @history.clear()
+  @changes_by_other_tabs += 1
 }
 
 // A warning is about one car on one board, so it goes whenever the board changes.
