@@ -79,3 +79,13 @@ test "a breach that's only in the adviser's plan isn't called certain" {
   expect tab.texts(css(".planned b")) == ["112", "110", "114", "115", "109", "108"]
   expect notice(tab) == "Tight spot. The adviser's plan breaches the spacing for hybrid at car 108."
 }
+
+test "a breach that can only be put off isn't simply called avoidable" {
+  tab = open_shift(Setup { book: 3, lanes: 3, places: 3 }, [:park(2), :release(1, [])])
+  expect notice(tab)
+    == "Breach ahead. As things stand, one of the next 4 cars has to go over a limit."
+  release(tab, "B")
+  expect tab.texts(css("dialog h2")) == ["This breach can be avoided for now"]
+  expect tab.texts(css("dialog .ahead"))
+    == ["But as things stand, one of the next 4 cars has to go over a limit."]
+}
