@@ -13,6 +13,7 @@ import ./rules/spacing { Limit, Limits }
 with test_tabs
 
 const letters = ["A", "B", "C", "D", "E", "F"]
+const for_now = "This breach can be avoided for now"
 const no_way_out = "Every car that can leave now would breach a limit."
 
 const through_empty_lane =
@@ -28,6 +29,7 @@ type Model {
   takt: Int = 1,
   breaches: Int = 0,
   most_breaches_at_once: Int = 0,
+  breaches_put_off: Int = 0,
 }
 
 fn Model.new(setup: Setup) -> Model {
@@ -94,14 +96,11 @@ fn Model.verdict(self) -> (Text, Text) {
   if not @can_release_cleanly() { return ("A breach can't be avoided", no_way_out) }
   for at, lane in @lanes {
     if @can_release(at) and @warnings(lane[0]).is_empty() {
-      return (
-        "This breach can be avoided",
-        "Car {lane[0].number} in lane {letters[at]} could leave within every limit.",
-      )
+      return (for_now, "Car {lane[0].number} in lane {letters[at]} could leave within every limit.")
     }
   }
 
-  ("This breach can be avoided", through_empty_lane)
+  (for_now, through_empty_lane)
 }
 
 fn Model.park(edit self, tab: BrowserTab, lane: Size) {
@@ -123,6 +122,12 @@ fn Model.release(edit self, tab: BrowserTab, lane: Size, accepts: Bool) -> Text?
     (heading, advice) = @verdict()
     expect tab.texts(css("dialog h2, dialog .way-out")) == [heading, advice]
     said = advice
+
+    // The forecast has tests of its own. The warning mustn't hide what it has found.
+    ahead = tab.texts(css(".notice span"))
+      .filter_map(it => it.strip_prefix("Breach ahead. As ").map(rest => "But as {rest}"))
+    expect tab.texts(css("dialog .ahead")) == ahead
+    @breaches_put_off += ahead.size
     tab.click(if accepts { "Release {car.number} anyway" } else { "Keep it back" })
     if not accepts { return said }
   }
@@ -184,7 +189,7 @@ fn Model.expect_shown(self, tab: BrowserTab) {
 
 test "the page agrees with a plain model, and shows every breach before its release" {
   set_time_limit(180s)
-  var verdicts = Set<Text>(), most_at_once = 0
+  var verdicts = Set<Text>(), most_at_once = 0, put_off = 0
   for book, (lanes, places) in [(2, 2), (3, 2), (2, 6), (6, 6)] {
     var rng = random.new(book)
     limits = Limits {
@@ -214,10 +219,11 @@ test "the page agrees with a plain model, and shows every breach before its rele
     }
 
     most_at_once = max(most_at_once, model.most_breaches_at_once)
+    put_off += model.breaches_put_off
     tab.close()
   }
 
   // Each kind of warning came up.
   expect verdicts.has(no_way_out) and verdicts.has(through_empty_lane) and verdicts.size > 2
-  expect most_at_once >= 2
+  expect most_at_once >= 2 and put_off > 0
 }

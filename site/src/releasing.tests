@@ -35,7 +35,7 @@ test "a held car isn't released until its parts have come" {
 test "a breach is shown before the release, which can be called off" {
   tab = open_tab("/")
   release(tab, "C")
-  expect tab.is_visible("This breach can be avoided")
+  expect tab.is_visible("This breach can be avoided for now")
   expect tab.is_visible("Car 112 in lane B could leave within every limit.")
   expect tab.texts(css("dialog figcaption")) == [
     "Sunroof: 2 in a run of 3. The limit is 1 in 3.",
