@@ -1,3 +1,5 @@
+.ahead { color: var(--late) }
+
 figure {
   margin: 12px 0;
   padding: 12px;

@@ -10,11 +10,12 @@ import ./car { CarArt, OptionBadge }
 
 pub view BreachDialog() {
   warning = session.warning else return
-  is_unavoidable = forecast.is_breach_unavoidable(session.shift)
+  cars_until_breach = forecast.cars_until_breach(session.shift)
+  is_unavoidable = cars_until_breach == 1
 
   <dialog.AlertDialog aria-labelledby="breach-title" on.close={keep_back()}>
     <h2 id="breach-title">
-      if is_unavoidable { "A breach can't be avoided" } else { "This breach can be avoided" }
+      if is_unavoidable { "A breach can't be avoided" } else { "This breach can be avoided for now" }
     </h2>
     <p class="way-out">
       if is_unavoidable {
@@ -23,6 +24,9 @@ pub view BreachDialog() {
         {way_out(session.shift)}
       }
     </p>
+    if cars_until_breach is some(count) and count > 1 {
+      <p class="ahead">"But as things stand, one of the next {count} cars has to go over a limit."</p>
+    }
     for option in warning.breaches { <CrowdedRun car={warning.car} option={option}/> }
     <footer>
       <button type="button" autofocus on.click={keep_back()}>"Keep it back"</button>
