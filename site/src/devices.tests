@@ -48,3 +48,10 @@ test "clicking about at random breaks nothing" {
   tab = open_shift(Setup { lanes: 3, places: 2 })
   expect tab.run_random_steps(60) succeeds
 }
+
+test "a phone on its side shows a warning from its heading" {
+  tab = open_tab("/")
+  tab.resize(844, 390)
+  release(tab, "C")
+  expect tab.bounding_box(css("dialog h2")).y >= tab.bounding_box(css("dialog")).y
+}
