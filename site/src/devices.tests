@@ -1,6 +1,7 @@
 import test_tabs { css, open_blank_tab, open_tab }
 import ./desk { lane, open_shift, release }
 import ./rules/setup { Setup }
+import ./rules/spacing { Limit, Limits }
 
 with test_tabs
 
@@ -54,4 +55,22 @@ test "a phone on its side shows a warning from its heading" {
   tab.resize(844, 390)
   release(tab, "C")
   expect tab.bounding_box(css("dialog h2")).y >= tab.bounding_box(css("dialog")).y
+}
+
+test "every dialog opens at its top, with the focus inside it, however short the window is" {
+  set_time_limit(120s)
+  tight = Limit { most: 1, run: 8 }
+  tab = open_shift(Setup {
+    limits: Limits { sunroof: tight, tow_bar: tight, hybrid: tight, leather: tight },
+  })
+
+  for (width, height) in [(568, 320), (320, 480), (1280, 500)] {
+    tab.resize(width, height)
+    for button in ["Release from lane C", "Release from lane D", "How it works", "New shift"] {
+      tab.click(button)
+      expect tab.bounding_box(css("dialog h2")).y >= tab.bounding_box(css("dialog")).y >= 0.0
+      expect tab.count(css("dialog :focus")) == 1
+      tab.press("escape")
+    }
+  }
 }
