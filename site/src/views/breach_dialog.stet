@@ -9,11 +9,18 @@ import ../session
 import ./car { CarArt, OptionBadge }
 
 pub view BreachDialog() {
+  // The focus starts on a button at the foot, and in a short window that scrolls the warning away.
+  task show_from_top {
+    run while session.warning is not none
+
+    Window.scroll("breach", 0, 0)
+  }
+
   warning = session.warning else return
   cars_until_breach = forecast.cars_until_breach(session.shift)
   is_unavoidable = cars_until_breach == 1
 
-  <dialog.AlertDialog aria-labelledby="breach-title" on.close={keep_back()}>
+  <dialog.AlertDialog id="breach" aria-labelledby="breach-title" on.close={keep_back()}>
     <h2 id="breach-title">
       if is_unavoidable { "A breach can't be avoided" } else { "This breach can be avoided for now" }
     </h2>
