@@ -1,9 +1,15 @@
-import test_tabs { css, open_blank_tab, open_tab }
+import test_tabs { BrowserTab, becomes_true, css, open_blank_tab, open_tab }
 import ./desk { lane, open_shift, release }
+import ./rules/moves { Move }
+import ./rules/orders
 import ./rules/setup { Setup }
 import ./rules/spacing { Limit, Limits }
 
 with test_tabs
+
+// The last shift's cars alone overload every station.
+const tight = Limit { most: 1, run: 8 }
+const tightest = Limits { sunroof: tight, tow_bar: tight, hybrid: tight, leather: tight }
 
 test "the largest buffer fits a phone, a tablet and a laptop" {
   tab = open_shift(Setup { roster: :night, lanes: 6, places: 6 })
@@ -59,11 +65,7 @@ test "a phone on its side shows a warning from its heading" {
 
 test "every dialog opens at its top, with the focus inside it, however short the window is" {
   set_time_limit(120s)
-  tight = Limit { most: 1, run: 8 }
-  tab = open_shift(Setup {
-    limits: Limits { sunroof: tight, tow_bar: tight, hybrid: tight, leather: tight },
-  })
-
+  tab = open_shift(Setup { limits: tightest })
   for (width, height) in [(568, 320), (320, 480), (1280, 500)] {
     tab.resize(width, height)
     for button in ["Release from lane C", "Release from lane D", "How it works", "New shift"] {
@@ -73,4 +75,42 @@ test "every dialog opens at its top, with the focus inside it, however short the
       tab.press("escape")
     }
   }
+}
+
+// Returns false if the Tab key never gets to the element, or to anything in it.
+fn tab_to(tab: BrowserTab, selector: Str) -> Bool {
+  for _ in 0..40 {
+    tab.press("tab")
+    if tab.count(css("{selector}:focus-within")) > 0 { return true }
+  }
+
+  false
+}
+
+// The smallest buffer leaves the least room for alerts. No car is held, and 108 is overdue.
+fn open_with_many_alerts() -> BrowserTab {
+  setup = Setup { lanes: 2, places: 2, limits: tightest }
+  var shift = orders.begin_shift(setup), moves = List<Move>()
+  for _ in 0..6 {
+    sending = Move.release(1, shift.breaches(shift.lanes[1].cars()[0]))
+    for move in [:park(1), sending] {
+      move.make(edit shift)
+      moves.push(move)
+    }
+  }
+
+  open_shift(setup, moves)
+}
+
+fn bottom(tab: BrowserTab, selector: Str) -> F64 {
+  box = tab.bounding_box(css(selector))
+  box.y + box.height
+}
+
+test "the keyboard can scroll down to the overdue cars while no car is held" {
+  tab = open_with_many_alerts()
+  expect bottom(tab, "#overdue") > bottom(tab, ".attention")
+  expect tab_to(tab, ".attention")
+  tab.press("end")
+  expect becomes_true(2s, () => bottom(tab, "#overdue") <= bottom(tab, ".attention"))
 }
