@@ -114,3 +114,10 @@ test "the keyboard can scroll down to the overdue cars while no car is held" {
   tab.press("end")
   expect becomes_true(2s, () => bottom(tab, "#overdue") <= bottom(tab, ".attention"))
 }
+
+// Only some browsers make a part that overflows a stop by themselves, so here none overflows.
+test "every part of the board that can scroll is a stop for the Tab key" {
+  tab = open_shift(Setup {}, [:lift_hold(108)])
+  tab.resize(1560, 1000)
+  expect [".queue", ".scroller", ".attention"].filter(part => not tab_to(tab, part)) == []
+}
