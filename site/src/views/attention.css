@@ -5,7 +5,6 @@
   padding-block: 14px;
   overflow-y: auto;
   font-size: 13px;
-  outline: none;
 }
 
 header {

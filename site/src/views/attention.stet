@@ -14,7 +14,7 @@ pub view Attention() {
   live blockages = alerts.blockages(session.shift)
   live overdue = alerts.overdue(session.shift)
 
-  <section class="panel attention" aria-label="Needs attention" tabindex="-1">
+  <section class="panel attention" aria-label="Needs attention" tabindex="0">
     <Group id="overloaded" title="Overloaded stations" count={@overloaded.size}>
       for station in @overloaded {
         <li class="station">

@@ -19,6 +19,7 @@ header p {
   height: 72px;
   overflow: auto hidden;
   scrollbar-width: none;
+  outline-offset: -2px;  /* The mask would hide a ring outside it. */
   mask-image: linear-gradient(to left, transparent, #000 50px);
 }
 

@@ -17,7 +17,7 @@ pub view PaintShop() {
       if @painted > 0 { <p class="hint">"Drag the first car into a lane"</p> }
       <p>"{@painted} at the gate, {@coming.size - @painted} still in paint"</p>
     </header>
-    <ol class="bare queue">
+    <ol class="bare queue" tabindex="0" aria-label="Cars from the paint shop, next first">
       for place, it in @announced key it.car.number {
         is_arriving = place == 0 and it.car.ready <= @takt
         <li
