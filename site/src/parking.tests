@@ -64,5 +64,5 @@ test "a drag that's canceled, or ends outside the lanes, parks nothing" {
 test "a saved shift that breaks the rules is set aside" {
   tab = open_shift(Setup {}, [:park(2), :release(0, [])])
   expect lane(tab, "A") == "108 115 125" and lane(tab, "C") == "113 111"
-  expect toasts_say(tab, "The saved shift couldn't be read, so the first shift has been opened.")
+  expect toasts_say(tab, "The saved shift couldn't be read, so it has been set aside.")
 }

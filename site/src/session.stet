@@ -31,6 +31,13 @@ tested claim if @warning is some(shown) {
     and shown.breaches == @shift.breaches(shown.car)
 }
 
+task report_unreadable {
+  run while @store.is_unreadable
+
+  words = "The saved shift couldn't be read, so it has been set aside."
+  toasts.show(words, kind: :error, duration: 0s)
+}
+
 // Another tab has changed the board, so the warning and the undo steps no longer fit it.
 fn start_afresh() {
   @warning = none
