@@ -22,7 +22,11 @@ pub view BreachDialog() {
 
   <dialog.AlertDialog id="breach" aria-labelledby="breach-title" on.close={keep_back()}>
     <h2 id="breach-title">
-      if is_unavoidable { "A breach can't be avoided" } else { "This breach can be avoided for now" }
+      if is_unavoidable {
+        "A breach can't be avoided"
+      } else {
+        "This breach can be avoided for now"
+      }
     </h2>
     <p class="way-out">
       if is_unavoidable {
@@ -32,7 +36,9 @@ pub view BreachDialog() {
       }
     </p>
     if cars_until_breach is some(count) and count > 1 {
-      <p class="ahead">"But as things stand, one of the next {count} cars has to go over a limit."</p>
+      <p class="ahead">
+        "But as things stand, one of the next {count} cars has to go over a limit."
+      </p>
     }
     for option in warning.breaches { <CrowdedRun car={warning.car} option={option}/> }
     <footer>
