@@ -17,6 +17,7 @@ import ./views/log { Log }
 import ./views/new_shift { NewShift }
 import ./views/notice { Notice }
 import ./views/paint_shop { PaintShop }
+import ./views/parked_car
 import ./views/report { Report }
 import ./views/top_bar { TopBar }
 
@@ -34,6 +35,9 @@ claim before session.with_move(move) {
 claim never uses session.take_warning except [session.accept_breach]
 claim never uses session.accept_breach except [breach_dialog.ReleaseAnyway]
 claim never uses breach_dialog.ReleaseAnyway except [BreachDialog]
+
+// Only the two views with a button for it can lift a hold, so advice, autoplay and keys can't.
+claim never uses session.lift_hold except [attention.HeldCar, parked_car.ParkedCar]
 
 // What's saved is a new shift, the last one with one more move, or what undo or redo brought back.
 claim before session.switch_to(logbook) {

@@ -81,6 +81,11 @@ pub fn Logbook.replay(self) -> Shift {
     sent(result) == asked(@moves) and result.limits == @setup.limits
   }
 
+  // No move is left out, so a hold that was placed isn't forgotten.
+  claim if succeeds {
+    Move.make.calls.size == @moves.size and every move in @moves { Move.make(move) returned _ }
+  }
+
   var shift = orders.begin_shift(@setup)
   for move in @moves { move.make(edit shift) }
   shift
