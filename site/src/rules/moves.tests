@@ -1,0 +1,33 @@
+// A saved shift is only its setup and its moves, so it depends on the order books staying as they
+// are. If one of these tests fails, the shifts that people have saved will change or be set aside.
+import ./setup { Roster }
+
+const saved = `{"setup":{"roster":"early","book":1,"lanes":2,"places":2,"limits":{"sunroof":{"most":1,"run":3},"tow_bar":{"most":1,"run":4},"hybrid":{"most":2,"run":5},"leather":{"most":1,"run":2}}},"moves":[{"hold":112},{"park":0},"wait",{"lift_hold":112},{"park":1},{"release":[1,[]]},{"release":[1,[]]},{"lift_hold":108},{"release":[0,[]]},{"release":[0,["sunroof","hybrid"]]}]}`
+
+test "a shift that was saved with every kind of move reads back" {
+  shift = (read_logbook(saved) else panic("it can't be read")).replay()
+  expect shift.releases.map(it => (it.takt, it.car.number, it.breaches.size))
+    == [(2, 112, 0), (3, 110, 0), (4, 108, 0), (5, 113, 2)]
+}
+
+// A checksum of all that a replay depends on, in a roster's first hundred order books.
+fn fingerprint(roster: Roster) -> Int {
+  var numbers = List<Int>()
+  for book in 1..=100 {
+    shift =
+      orders.begin_shift(Setup { roster, book, lanes: 2 + book % 5, places: 2 + book / 5 % 5 })
+    for car in shift.line + shift.lanes.flat_map(lane => lane.cars()) + shift.coming {
+      numbers += [car.number, car.ready, car.due] + car.options.map(option => Int(option))
+    }
+
+    for hold in shift.holds { numbers += [hold.number, hold.from, hold.until] }
+  }
+
+  var sum = 0
+  for number in numbers { sum = (sum * 31 + number).floor_mod(1_000_000_007) }
+  sum
+}
+
+test "the order books bring the cars and shortages that shifts were saved with" {
+  expect Roster.all.map(fingerprint) == [702337865, 894630649, 276431661]
+}
