@@ -84,3 +84,12 @@ test "a reload doesn't answer a warning" {
   tab.reload()
   expect lane(tab, "C") == "113 111" and not tab.is_visible(css("dialog"))
 }
+
+test "redo brings back a breach that was accepted, without asking again" {
+  tab = open_tab("/")
+  release(tab, "C")
+  tab.click("Release 113 anyway")
+  tab.click("Undo")
+  tab.click("Redo")
+  expect lane(tab, "C") == "111" and not tab.is_visible(css("dialog"))
+}

@@ -30,7 +30,8 @@ pub fn advise(shift: Shift) -> Advice {
   next = copy plan.moves.first()
   some(:park(lane)) = next else return Advice { releases: plan.shift.releases, next }
 
-  // Planning afresh from after the parking gives the same release as the next advice will.
+  // Planning afresh from after the parking gives the same release as the next advice will, unless
+  // several cars are at the gate and that advice parks the others differently.
   for move in plan.moves {
     if move is not :park(_) { break }
     make(move, edit seen)

@@ -4,6 +4,7 @@ import ./samples { board, held, numbers, random_board }
 import ./score
 import ./setup { Setup }
 import ./shift { Handover }
+import ./way_out
 
 fn planned(shift: Shift) -> List<Int> { advise(shift).releases.map(it => it.car.number) }
 
@@ -83,4 +84,11 @@ test "it avoids at least three quarters of the breaches that there would be with
   }
 
   expect advised * 4 <= unbuffered
+}
+
+test "it may give up a way round the next breach, by parking a car in the empty lane" {
+  var shift = orders.begin_shift(Setup { roster: :night, book: 6330, lanes: 2, places: 2 })
+  shift.release(1, [])
+  expect way_out.exists(shift)
+  expect not advise(shift).releases[0].breaches.is_empty()
 }

@@ -71,6 +71,13 @@ test "the forecast takes the holds as they stand, though a new one could stop th
   expect can_stay_clean(shift, 2)
 }
 
+test "a controller can get round an unavoidable breach by holding its car until a better one is free" {
+  var shift = board(["s", "-"], line: "s", holds: [held(21, until: 3)])
+  expect is_breach_unavoidable(shift)
+  for move in [Move.hold(11), :wait, :wait] { move.make(edit shift) }
+  expect shift.release(1, []) succeeds
+}
+
 test "a breach is seen coming several cars ahead" {
   expect cars_until_breach(board(["- s", "s"], line: "s")) == 2
   expect cars_until_breach(board(["- t", "- t"], line: "t")) == 3

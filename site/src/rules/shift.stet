@@ -138,8 +138,7 @@ pub fn Shift.is_over(self) -> Bool {
   @coming.is_empty() and @lanes.all(lane => lane.is_empty())
 }
 
-// The line only stands still when there's nothing else to do, so nobody can stop it to dodge a
-// limit.
+// The line only stands still when there's nothing else to do.
 pub fn Shift.must_wait(self) -> Bool {
   // Until the last car has gone, there's always a move that the rules allow.
   claim result
