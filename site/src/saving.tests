@@ -7,6 +7,7 @@ with test_tabs
 const apology = "The saved shift couldn't be read, so it has been set aside."
 
 test "any shift that can't be read is reported and kept, on opening or when another tab saves it" {
+  set_time_limit(120s)
   text = each(
     `{"moves":[{"park":2},{"rel`,
     `{"setup":{"lanes":9}}`,

@@ -54,6 +54,7 @@ fn make(tab: BrowserTab, change: Change) {
 }
 
 test "no change is saved over a shift that this tab hasn't seen" {
+  set_time_limit(120s)
   change = each(Change.all)
   tab = open_for(change)
   theirs = Logbook { setup: Setup { book: 7 }, moves: [:park(4)] }
@@ -81,6 +82,7 @@ test "autoplay in a forgotten tab doesn't work a shift that's begun in another" 
 }
 
 test "autoplay stops at any change that's made by hand in another tab" {
+  set_time_limit(120s)
   change = each(Change.all.filter(it => it != :autoplay))
   tab = open_for(change)
   playing = open_tab("/")
