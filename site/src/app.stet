@@ -39,16 +39,19 @@ claim never uses breach_dialog.ReleaseAnyway except [BreachDialog]
 // Only the two views with a button for it can lift a hold, so advice, autoplay and keys can't.
 claim never uses session.lift_hold except [attention.HeldCar, parked_car.ParkedCar]
 
-// What's saved is a new shift, the last one with one more move, or what undo or redo brought back.
+// What's saved is a new shift with the chosen setup, the last one with one more move, or what undo
+// or redo brought back.
 claim before session.switch_to(logbook) {
-  logbook.moves.is_empty()
+  (any NewShift.chosen() returned some(setup) { logbook == Logbook { setup } })
+    or (any session.same_setup() returned setup { logbook == Logbook { setup } })
     or (any session.with_move(_) returned longer { logbook == longer })
     or (any undo.History<Logbook>.undo(_, restored) returned true { logbook == restored })
     or (any undo.History<Logbook>.redo(_, restored) returned true { logbook == restored })
 }
 
-// Nothing goes round `make` to put a move in the logbook, or in one that undo would bring back.
-claim never uses session.keep except [session.make, session.begin]
+// Nothing goes round `with_move` to put a move in the logbook, or in one that undo would bring
+// back.
+claim never uses session.keep except [session.make, session.accept_breach, session.begin]
 claim never uses session.switch_to except [session.keep, session.undo, session.redo]
 claim never uses undo.History.record except [session.keep]
 claim never uses undo.History.change

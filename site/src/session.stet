@@ -71,6 +71,13 @@ fn keep(logbook: Logbook) {
 
 pub fn begin(setup: Setup) { keep(Logbook { setup }) }
 
+// The setup for working this shift again.
+pub fn same_setup() -> Setup {
+  claim result == old @setup
+
+  @setup
+}
+
 pub fn undo() {
   var logbook = copy @store.value
   if @history.undo(edit logbook) { switch_to(logbook) }
@@ -115,9 +122,28 @@ fn take_warning() -> Warning? {
   replace(edit @warning, none)
 }
 
+// The logbook with the release that the warning is about, and no other move.
+fn with_answer() -> Logbook? {
+  claim with_move.calls.size <= 1
+  claim before with_move(move) {
+    old @warning is some(shown) and move == :release(shown.lane, shown.breaches)
+  }
+
+  shown = try take_warning()
+  with_move(:release(shown.lane, shown.breaches)) catch refusal {
+    explain(refusal, shown.lane)
+    none
+  }
+}
+
 pub fn accept_breach() {
-  shown = take_warning() else return
-  make(:release(shown.lane, shown.breaches)) catch refusal { explain(refusal, shown.lane) }
+  // app.stet says where a saved logbook can come from. These leave only the answer.
+  claim never uses with_move except [with_answer]
+  claim never uses same_setup
+  claim never uses History.undo
+  claim never uses History.redo
+
+  if with_answer() is some(logbook) { keep(logbook) }
 }
 
 pub fn keep_back() { @warning = none }

@@ -52,6 +52,7 @@ pub view BreachDialog() {
 view ReleaseAnyway(car: Car) {
   // It can't put up a warning of its own, and answer that before it has been drawn.
   claim never uses session.ask_to_release
+  claim never uses session.switch_to except [session.accept_breach]
 
   <button type="button" class="danger" on.click={session.accept_breach()}>
     "Release {car.number} anyway"
@@ -60,6 +61,8 @@ view ReleaseAnyway(car: Car) {
 
 // Autoplay would only ask again.
 fn keep_back() {
+  claim never uses session.switch_to
+
   advice.pause()
   session.keep_back()
 }

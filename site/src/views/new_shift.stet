@@ -11,9 +11,10 @@ pub view NewShift() {
   var draft = copy session.setup
   var book: BookNumber? = session.setup.next_book()
 
+  fn chosen() -> Setup? { Setup { ..@draft, book: try @book } }
+
   fn start() {
-    number = @book else return
-    session.begin(Setup { ..@draft, book: number })
+    session.begin(chosen() else return)
     commands.close_dialog()
   }
 

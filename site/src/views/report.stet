@@ -38,7 +38,7 @@ pub view Report() {
           <p>"You changed holds by hand, so the comparison is rough."</p>
         }
       </hgroup>
-      <button on.click={session.begin(session.setup)}>"Work it again"</button>
+      <button on.click={session.begin(session.same_setup())}>"Work it again"</button>
       <button class="primary" on.click={commands.run(:open(:new_shift))}>"Next shift"</button>
     </header>
     <div class="measures">
