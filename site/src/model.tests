@@ -46,7 +46,7 @@ fn Model.new(setup: Setup) -> Model {
 }
 
 fn Model.is_held(self, car: Car) -> Bool {
-  @holds.any(hold => hold.number == car.number and hold.from <= @takt < hold.until)
+  @holds.any(hold => hold.number == car.number and hold.from <= @takt < (hold.until else 999_999))
 }
 
 fn Model.can_park(self, lane: Size) -> Bool {
@@ -147,7 +147,7 @@ fn Model.hold_or_lift(edit self, tab: BrowserTab, car: Car) {
     @holds.retain(hold => hold.number != car.number or hold.from > takt)
   } else {
     tab.click("Hold it for 6 takts")
-    @holds.push(Hold { number: car.number, part: :unnamed, from: @takt, until: @takt + 6 })
+    @holds.push(Hold { number: car.number, part: "parts", from: @takt, until: @takt + 6 })
   }
 }
 

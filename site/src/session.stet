@@ -20,7 +20,7 @@ live store =
 
 pub live setup = @store.value.setup
 pub live shift = @store.value.replay() catch _ { panic("a logbook is checked before it's kept") }
-pub live has_changed_holds = @store.value.moves.any(move => move is :hold(_) | :lift_hold(_))
+pub live has_changed_holds = @store.value.moves.any(move => move is :hold(_) | :hold_open(_) | :lift_hold(_))
 pub live can_undo = @history.can_undo()
 pub live can_redo = @history.can_redo()
 
@@ -154,6 +154,10 @@ pub fn wait() {
 
 pub fn hold(number: Int) {
   make(:hold(number)) catch refusal { explain(refusal) }
+}
+
+pub fn hold_open(number: Int) {
+  make(:hold_open(number)) catch refusal { explain(refusal) }
 }
 
 pub fn lift_hold(number: Int) {

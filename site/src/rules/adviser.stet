@@ -18,13 +18,15 @@ pub data Advice {
   // The cars to send, in order, once the arriving ones have been parked. There are none for the
   // takts in which the line has to wait.
   releases: List<Release> = [],
-  // What to do first. It's none once the shift is over.
+  // What to do first. It's none once the shift is over, or while a hold has to be lifted.
   next: Move? = none,
 }
 
 type Plan { shift: Shift, moves: List<Move> = [], cost: Int = 0 }
 
 pub fn advise(shift: Shift) -> Advice {
+  if shift.needs_lift() { return Advice {} }
+
   var seen = outlook.known(shift)
   plan = best_plan(seen)
   next = copy plan.moves.first()

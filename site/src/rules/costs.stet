@@ -40,7 +40,7 @@ fn pressure(shift: Shift, option: Option) -> Int {
 fn trouble_in(lane: Lane, shift: Shift) -> Int {
   var total = 0, earliest = shift.takt, latest_due = 0
   for car in lane.cars() {
-    if shift.hold_on(car) is some(hold) { earliest = max(earliest, hold.until) }
+    if shift.hold_on(car)?.until is some(end) { earliest = max(earliest, end) }
     latest_due = max(latest_due, car.due)
     total += car.lateness(earliest) * per_late_takt
     total += (max(latest_due, earliest) - car.due) * per_takt_out_of_order

@@ -40,6 +40,7 @@ pub fn is_breach_unavoidable(shift: Shift) -> Bool {
 // `last_known_takt`.
 fn might_wait_it_out(take shift: Shift, last_known_takt: Int?) -> Bool {
   while shift.must_wait() {
+    if shift.needs_lift() { return false }
     if shift.takt == last_known_takt { return true }
     shift.wait() catch _ { panic("the line can always wait when it must") }
   }

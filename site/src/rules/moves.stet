@@ -15,6 +15,7 @@ pub type Move =
   | wait
   | hold(number: Int)
   | lift_hold(number: Int)
+  | hold_open(number: Int)
 
 pub Move is Json
 
@@ -58,6 +59,10 @@ pub fn Move.make(self, edit shift: Shift) {
     }
   }
 
+  claim if self is :hold_open(number) {
+    succeeds and every takt: Int { takt < shift.takt or is_held(shift.holds, number, takt) }
+  }
+
   claim if self is :lift_hold(number) { succeeds and not is_held(shift.holds, number, shift.takt) }
 
   match self {
@@ -65,6 +70,7 @@ pub fn Move.make(self, edit shift: Shift) {
     :release(lane, accepted) => shift.release(lane, accepted)
     :wait => shift.wait()
     :hold(number) => shift.hold(number, reported_hold_takts)
+    :hold_open(number) => shift.hold_open(number)
     :lift_hold(number) => shift.lift_hold(number)
   }
 }

@@ -20,7 +20,9 @@ fn fingerprint(roster: Roster) -> Int {
       numbers += [car.number, car.ready, car.due] + car.options.map(option => Int(option))
     }
 
-    for hold in shift.holds { numbers += [hold.number, hold.from, hold.until] }
+    for hold in shift.holds {
+      numbers += [hold.number, hold.from, hold.until else panic("a shortage ends")]
+    }
   }
 
   var sum = 0

@@ -2,7 +2,7 @@
 // paint shop spoils it by grouping them by color.
 import random { Rng }
 import ./cars { Car, Option, Paint }
-import ./holds { Hold, Part }
+import ./holds { Hold }
 import ./setup { Roster, Setup, usual_limits }
 import ./shift { Handover, Shift }
 import ./spacing
@@ -88,7 +88,7 @@ fn paint_order(edit rng: Rng, planned: [Car], batch: Size) -> List<Car> {
 // The shortages are spread over the shift, and each is announced a few takts before its car would
 // have left. The first is already known at the handover.
 fn shortages(edit rng: Rng, painted: [Car], count: Size) -> List<Hold> {
-  parts = [Part.harness, :seats, :chip, :glass]
+  parts = ["wiring harness", "seats", "control unit", "windscreen"]
   var holds = List<Hold>()
   for index in 0..count {
     at = index * painted.size / count + rng.below(4)

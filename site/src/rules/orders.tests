@@ -48,7 +48,7 @@ test "the last shift's cars fill the longest run, and each shortage holds one of
   expect shift.line.size >= spacing.longest_run - 1
   expect shift.holds.size == setup.roster.shortages
   for hold in shift.holds {
-    expect 1 <= hold.from < hold.until
+    expect hold.until is some(end) and 1 <= hold.from < end
     expect all_cars(shift)[shift.line.size..].any(car => car.number == hold.number)
   }
 }

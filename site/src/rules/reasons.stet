@@ -6,8 +6,9 @@ import ./shift { Release, Shift }
 pub fn for_parking(shift: Shift, lane: Size) -> Text {
   cars = shift.lanes[lane].cars()
   last = cars.last() else return "The lane is empty, so it will be at the front."
-  if cars.filter_map(car => shift.hold_on(car)).max_by(hold => hold.until) is some(hold) {
-    return "It queues behind {hold.number}, whose parts come in takt {hold.until}."
+  if cars.filter_map(car => shift.hold_on(car)).max_by(hold => hold.ending()) is some(hold) {
+    end = hold.until else return "It queues behind {hold.number}, whose hold has to be lifted."
+    return "It queues behind {hold.number}, whose parts come in takt {end}."
   }
 
   if last.due <= shift.coming[0].due {

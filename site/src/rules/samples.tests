@@ -38,8 +38,8 @@ pub fn board(lanes: [Str], line: Str = "", coming: Str = "", holds: [Hold] = [])
   })
 }
 
-pub fn held(number: Int, from: Int = 0, until: Int = 99) -> Hold {
-  Hold { number, part: :seats, from, until }
+pub fn held(number: Int, from: Int = 0, until: Int? = 99) -> Hold {
+  Hold { number, part: "seats", from, until }
 }
 
 pub fn numbers(cars: [Car]) -> List<Int> { cars.map(car => car.number) }

@@ -1,7 +1,7 @@
 // A shift at the buffer, and the moves that a controller can make in it. No other file can change a
 // Shift, so the claims here hold whatever the page does.
 import ./cars { Car, Option }
-import ./holds { Hold, is_held }
+import ./holds { Hold, is_held, unnamed_part }
 import ./lanes { Lane }
 import ./spacing { Limits }
 
@@ -99,6 +99,14 @@ pub fn Shift.is_held(self, car: Car) -> Bool { is_held(@holds, car.number, @takt
 
 pub fn Shift.hold_on(self, car: Car) -> Hold? { holds.longest(@holds, car.number, @takt) }
 
+pub fn Shift.has_open_hold(self, car: Car) -> Bool {
+  claim result == any hold in @holds {
+    hold.number == car.number and hold.from <= @takt and hold.until is none
+  }
+
+  @holds.any(hold => hold.covers(car.number, @takt) and hold.is_open())
+}
+
 // The car that's waiting to be given a lane.
 pub fn Shift.arriving(self) -> read Car? {
   car = try @coming.first()
@@ -118,7 +126,9 @@ pub fn Shift.can_park(self, lane: Size) -> Bool {
 pub fn Shift.can_release(self, lane: Size) -> Bool {
   claim result
     == (lane < @lanes.size and @lanes[lane].cars().size > 0 and every hold in @holds {
-      hold.number != @lanes[lane].cars()[0].number or @takt < hold.from or hold.until <= @takt
+      hold.number != @lanes[lane].cars()[0].number
+        or @takt < hold.from
+        or (hold.until is some(end) and end <= @takt)
     })
 
   lane < @lanes.size and @lanes[lane].front() is some(car) and not @is_held(car)
@@ -150,6 +160,15 @@ pub fn Shift.must_wait(self) -> Bool {
   }
 
   not @is_over()
+}
+
+// Whether no car could ever move, however long the line waited, unless a hold were lifted.
+pub fn Shift.needs_lift(self) -> Bool {
+  claim if result { @must_wait() }
+
+  not @is_over()
+    and @lanes.all(lane => not (lane.front() is some(car) and not @has_open_hold(car)))
+    and (@coming.is_empty() or @lanes.all(lane => lane.free_places() == 0))
 }
 
 // The limits that this car would breach if it were the next to go.
@@ -201,7 +220,7 @@ pub fn Shift.release(edit self, lane: Size, accepted: [Option]) {
     every hold in @holds {
       hold.number != @line[@line.size - 1].number
         or old @takt < hold.from
-        or hold.until <= old @takt
+        or (hold.until is some(end) and end <= old @takt)
     }
   }
 
@@ -239,7 +258,21 @@ pub fn Shift.hold(edit self, number: Int, takts: Size) {
 
   claim identical(self, Shift { ..old self, holds: @holds })
 
-  @holds.push(Hold { number, part: :unnamed, from: @takt, until: @takt + takts })
+  @holds.push(Hold { number, part: unnamed_part, from: @takt, until: @takt + takts })
+}
+
+// Holds a car from now until the hold is lifted.
+pub fn Shift.hold_open(edit self, number: Int) {
+  claim every takt: Int { takt < @takt or is_held(@holds, number, takt) }
+  claim every other: Int, takt: Int {
+    if other != number or takt < @takt {
+      is_held(@holds, other, takt) == is_held(old @holds, other, takt)
+    }
+  }
+
+  claim identical(self, Shift { ..old self, holds: @holds })
+
+  @holds.push(Hold { number, part: unnamed_part, from: @takt, until: none })
 }
 
 // Ends a car's hold, since its parts have come.

@@ -86,3 +86,21 @@ test "lifting ends all of a car's holds, but not a shortage that's still to come
   while shift.must_wait() { shift.wait() }
   expect shift.takt == 4
 }
+
+test "an open hold outlasts any wait, and any other hold on its car" {
+  var shift = board(["-"], holds: [held(11, from: 3, until: 5)])
+  shift.hold_open(11)
+  for _ in 0..20_000 { shift.wait() }
+  expect shift.release(0, []) fails Refusal.car_held
+  shift.lift_hold(11)
+  shift.release(0, [])
+}
+
+test "a lift is needed only once no wait could let a car move" {
+  open = [held(11, until: none)]
+  expect board(["- -", ""], holds: open).needs_lift()
+  expect board(["- - -"], coming: "-", holds: open).needs_lift()
+  expect not board(["- -"], coming: "-", holds: open).needs_lift()
+  expect not board(["-", "-"], holds: open + [held(21, until: 9999)]).needs_lift()
+  expect not board(["", ""]).needs_lift()
+}

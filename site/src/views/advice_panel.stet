@@ -63,6 +63,8 @@ view ReleaseStep() {
       title="Release {release.car.number} from lane {letter(release.lane)}"
       reason={reasons.for_release(session.shift, release)}
     />
+  } else if session.shift.needs_lift() {
+    <Step title="Nothing to release" reason="A hold has to be lifted first."/>
   } else {
     <Step title="Nothing to release" reason="The line will have to wait a takt."/>
   }

@@ -5,7 +5,7 @@ import ../rules/cars { Option }
 import ../rules/lanes { letter }
 import ../rules/stations
 import ../session
-import ./car { OptionBadge }
+import ./car { OptionBadge, hold_words }
 
 pub view Attention() {
   live overloaded = Option.all
@@ -57,7 +57,7 @@ view HeldCar(blockage: Blockage) {
   <li class="blockage">
     <p>
       <b>"{hold.number} "</b>
-      "{place(blockage.lane)} has no {hold.part.label} until takt {hold.until}."
+      "{place(blockage.lane)} {hold_words(hold)}."
     </p>
     if not blockage.trapped.is_empty() {
       <p class="trapped">

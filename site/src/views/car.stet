@@ -2,6 +2,7 @@
 import icons { Icon }
 import ../rules/alerts { Standing }
 import ../rules/cars { Car, Option }
+import ../rules/holds { Hold }
 
 // The car faces right. A style sheet can turn it by setting `--heading`.
 pub view CarArt(car: Car) {
@@ -54,7 +55,7 @@ pub view WaitingCar(standing: Standing, takt: Int) {
   <span class="car" class.held={standing.hold is not none} class.trapped={standing.is_trapped}>
     <CarWithOptions car={standing.car}/>
     if standing.hold is some(hold) {
-      <span class="flag">"Held {hold.until - takt}"</span>
+      <span class="flag">if hold.until is some(end) { "Held {end - takt}" } else { "Held" }</span>
     } else if standing.is_trapped {
       <span class="flag">"Trapped"</span>
     }
@@ -68,4 +69,10 @@ pub view WaitingCar(standing: Standing, takt: Int) {
 pub fn due_words(car: Car, takt: Int) -> Text {
   if takt > car.due { return "{takt - car.due} late" }
   if takt == car.due { "due now" } else { "due in {car.due - takt}" }
+}
+
+// Ends a sentence about a held car.
+pub fn hold_words(hold: Hold) -> Text {
+  end = hold.until else return "is held for {hold.part} until it's lifted"
+  "has no {hold.part} until takt {end}"
 }

@@ -29,7 +29,7 @@ pub view Help() {
       </li>
       <li>
         <b>"Holds. "</b>
-        "A car with missing parts can't leave, and traps those behind it. Press a parked car to hold it yourself."
+        "A car with missing parts can't leave, and traps those behind it. Press a parked car to hold it yourself, for a few takts or until you lift the hold."
       </li>
       <li>
         <b>"The adviser "</b>

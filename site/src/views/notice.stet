@@ -12,7 +12,11 @@ pub view Notice() {
     if session.shift.must_wait() {
       <p class="stopped">
         <Icon name={icons.octagon_pause}/>
-        <span><b>"No car can move. "</b>"The line has to stand still for a takt."</span>
+        if session.shift.needs_lift() {
+          <span><b>"A hold has to be lifted. "</b>"No car can move until one is."</span>
+        } else {
+          <span><b>"No car can move. "</b>"The line has to stand still for a takt."</span>
+        }
         <button class="small" on.click={session.wait()}>"Wait a takt"</button>
       </p>
     } else if @cars_until_breach is some(count) {

@@ -3,7 +3,7 @@ import widgets/menus
 import ../rules/alerts { Standing }
 import ../rules/moves { reported_hold_takts }
 import ../session
-import ./car { OptionBadge, WaitingCar }
+import ./car { OptionBadge, WaitingCar, hold_words }
 
 pub view ParkedCar(standing: Standing) {
   car = standing.car
@@ -20,7 +20,7 @@ pub view ParkedCar(standing: Standing) {
         if car.options.is_empty() { <li>"No demanding options"</li> }
       </ul>
       if standing.hold is some(hold) {
-        <p>"It has no {hold.part.label} until takt {hold.until}."</p>
+        <p>"It {hold_words(hold)}."</p>
         <button
           on.click={
             menus.close_popover()
@@ -37,6 +37,14 @@ pub view ParkedCar(standing: Standing) {
           }
         >
           "Hold it for {reported_hold_takts} takts"
+        </button>
+        <button
+          on.click={
+            menus.close_popover()
+            session.hold_open(car.number)
+          }
+        >
+          "Hold it until it's lifted"
         </button>
       }
     </div>

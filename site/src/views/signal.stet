@@ -30,7 +30,7 @@ view ReleaseButton(lane: Size, breaches: List<Option>, hold: Hold?) {
   >
     if hold is some(reason) {
       <b><Icon name={icons.lock}/>"Held"</b>
-      <small id="verdict-{letter(lane)}">"No {reason.part.label}"</small>
+      <small id="verdict-{letter(lane)}">"No {reason.part}"</small>
     } else if breaches.is_empty() {
       <b><Icon name={icons.circle_arrow_right}/>"Release"</b>
       <small id="verdict-{letter(lane)}">"Within limits"</small>

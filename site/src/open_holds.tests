@@ -1,0 +1,42 @@
+// Holds that last until they're lifted.
+import test_tabs { css, open_tab, wait }
+import ./desk { lane, open_shift, release }
+import ./rules/setup { Setup }
+
+with test_tabs
+
+const stuck = "A hold has to be lifted. No car can move until one is."
+
+test "a parked car can be held until its hold is lifted" {
+  tab = open_tab("/")
+  tab.click(css("#car-112"))
+  tab.click("Hold it until it's lifted")
+  expect tab.texts(css("#held p"))[2..]
+    == ["112 in lane B is held for parts until it's lifted.", "Trapped behind it: 109, 122"]
+  expect tab.texts(css(".held .flag")) == ["Held 4", "Held"]
+
+  tab.reload()
+  release(tab, "B")
+  expect lane(tab, "B") == "112 109 122"
+  tab.click(css("#car-112"))
+  tab.click("The parts have come")
+  release(tab, "B")
+  expect lane(tab, "B") == "109 122"
+}
+
+test "autoplay stops when only a lift could move a car, and the page says so" {
+  tab = open_shift(Setup { lanes: 2, places: 2 }, [:hold_open(108), :hold_open(112)])
+  expect not tab.is_visible(stuck)
+  tab.click("Autoplay")
+  wait(20s)
+  expect tab.is_visible(stuck) and tab.is_visible("Autoplay")
+  expect tab.texts(css("header dd"))[..2] == ["2", "0 of 24"]
+  expect tab.texts(css(".step p"))
+    == ["The next car comes in the next takt.", "A hold has to be lifted first."]
+
+  // The controller can still let takts go by, and lifting doesn't start autoplay again.
+  tab.click("Wait a takt")
+  tab.click("Lift the hold on 112")
+  wait(5s)
+  expect not tab.is_visible(stuck) and tab.texts(css("header dd"))[..2] == ["3", "0 of 24"]
+}
