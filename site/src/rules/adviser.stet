@@ -13,7 +13,7 @@ const beam_width = 32
 const most_alike = 4
 
 pub data Advice {
-  // The lane for the arriving car, if there's one that can be parked.
+  // The lane for the arriving car, if there's one that should be parked.
   park: Size? = none,
   // The cars to send, in order, once the arriving ones have been parked. There are none for the
   // takts in which the line has to wait.
@@ -42,14 +42,16 @@ pub fn advise(shift: Shift) -> Advice {
   Advice { park: lane, releases: best_plan(seen).shift.releases, next }
 }
 
-// Makes the move that `advise` puts first. Returns false if the shift is over.
+// Makes the move that `advise` puts first. Returns false if there's none.
 pub fn take_turn(edit shift: Shift) -> ignorable Bool {
+  if shift.needs_lift() { return false }
+
   move = best_plan(outlook.known(shift)).moves.first() else return false
   make(move, edit shift)
   true
 }
 
-// A beam search. In each takt it parks all that it can, and then releases or waits.
+// A beam search. In each takt it parks all that it should, and then releases or waits.
 fn best_plan(shift: Shift) -> Plan {
   var beam: List<Plan> = [Plan { shift }]
   for _ in 0..takts_ahead {
@@ -97,12 +99,21 @@ fn most_promising(take plans: List<Plan>) -> List<Plan> {
 fn parks(shift: Shift) -> List<Move> {
   // Empty lanes are all alike, so one stands for the rest.
   first_empty = shift.lanes.find_where(lane => lane.is_empty())
-  var moves = List<Move>()
+  var clear = List<Move>(), blocked = List<Move>()
   for at, lane in shift.lanes {
-    if shift.can_park(at) and (not lane.is_empty() or at == first_empty) { moves.push(:park(at)) }
+    if not shift.can_park(at) or (lane.is_empty() and at != first_empty) { continue }
+    if lane.cars().any(car => shift.has_open_hold(car)) {
+      blocked.push(:park(at))
+    } else {
+      clear.push(:park(at))
+    }
   }
 
-  moves
+  // An open hold may never end. So cars that have one are kept together, and any other car only
+  // goes behind one if the rules leave no other move.
+  if blocked.is_empty() { return clear }
+  if shift.has_open_hold(shift.coming[0]) { return blocked }
+  if clear.is_empty() and not shift.has_car_to_release() { blocked } else { clear }
 }
 
 // A breach is only considered if no front car can leave without one.

@@ -92,3 +92,18 @@ test "it may give up a way round the next breach, by parking a car in the empty 
   expect way_out.exists(shift)
   expect not advise(shift).releases[0].breaches.is_empty()
 }
+
+test "it leaves a car at the gate rather than behind an open hold, while any other move is allowed" {
+  open = [held(11, until: none)]
+  expect advise(board(["-", "- -"], coming: "-", holds: open)).park == 1
+  expect advise(board(["-", "- - -"], coming: "-", holds: open)).next == :release(1, [])
+  expect planned(board(["-", "- - -"], coming: "- -", holds: open)) == [21, 22, 23, 91, 92]
+  expect advise(board(["-", "- - -"], coming: "-", holds: open + [held(21)])).park == 0
+}
+
+test "it keeps the cars on open holds in one lane, and has no move once they're all that's left" {
+  var shift = board(["", "-"], coming: "- -", holds: [held(21, until: none), held(91, until: none)])
+  while take_turn(edit shift) {}
+  expect numbers(shift.line) == [92] and numbers(shift.lanes[1].cars()) == [21, 91]
+  expect advise(shift) == Advice {}
+}

@@ -7,6 +7,9 @@ const per_breach = 1000
 const per_idle_takt = 400
 const per_late_takt = 10
 
+// For each car behind an open hold, since it may never get out.
+const per_stranded_car = 2000
+
 // For each takt by which a car is more urgent than one that's ahead of it in its lane.
 const per_takt_out_of_order = 8
 
@@ -38,9 +41,11 @@ fn pressure(shift: Shift, option: Option) -> Int {
 }
 
 fn trouble_in(lane: Lane, shift: Shift) -> Int {
-  var total = 0, earliest = shift.takt, latest_due = 0
+  var total = 0, earliest = shift.takt, latest_due = 0, is_blocked = false
   for car in lane.cars() {
-    if shift.hold_on(car)?.until is some(end) { earliest = max(earliest, end) }
+    hold = shift.hold_on(car)
+    if hold?.until is some(end) { earliest = max(earliest, end) }
+    if hold?.is_open() == true { is_blocked = true } else if is_blocked { total += per_stranded_car }
     latest_due = max(latest_due, car.due)
     total += car.lateness(earliest) * per_late_takt
     total += (max(latest_due, earliest) - car.due) * per_takt_out_of_order

@@ -33,20 +33,34 @@ pub fn is_breach_unavoidable(shift: Shift) -> Bool {
   // car.
   seen = outlook.known(shift)
   is_all_known = seen.coming.size == shift.coming.size
-  not might_wait_it_out(seen, if is_all_known { none } else { shift.takt + outlook.notice_takts })
+  var search = Search {
+    last_known_takt: if is_all_known { none } else { shift.takt + outlook.notice_takts },
+  }
+
+  not search.might_wait_it_out(seen) and search.has_met_breach
 }
 
-// Whether parking and waiting might lead to a way out. There's no saying what could leave after
-// `last_known_takt`.
-fn might_wait_it_out(take shift: Shift, last_known_takt: Int?) -> Bool {
+// There's no saying what could leave after `last_known_takt`. If open holds keep every car back,
+// there's neither a way out nor a breach.
+type Search { last_known_takt: Int?, has_met_breach: Bool = false }
+
+// Whether parking and waiting might lead to a way out.
+fn Search.might_wait_it_out(edit self, take shift: Shift) -> Bool {
   while shift.must_wait() {
-    if shift.needs_lift() { return false }
-    if shift.takt == last_known_takt { return true }
+    // A car that hasn't been announced would need an empty lane to get past the open holds.
+    if shift.needs_lift() {
+      return @last_known_takt is not none and shift.lanes.any(lane => lane.is_empty())
+    }
+
+    if shift.takt == @last_known_takt { return true }
     shift.wait() catch _ { panic("the line can always wait when it must") }
   }
 
   if shift.is_over() or way_out.exists(shift) { return true }
-  if shift.has_car_to_release() { return false }
+  if shift.has_car_to_release() {
+    @has_met_breach = true
+    return false
+  }
 
   // Until a car leaves, it only matters whether the arriving one gets a front or goes behind one.
   at_front = shift.lanes.find_where(lane => lane.is_empty())
@@ -55,7 +69,7 @@ fn might_wait_it_out(take shift: Shift, last_known_takt: Int?) -> Bool {
     lane = choice else continue
     var after = copy shift
     after.park(lane) catch _ { panic("a car can be parked when there's no other move") }
-    if might_wait_it_out(after, last_known_takt) { return true }
+    if @might_wait_it_out(after) { return true }
   }
 
   false

@@ -31,6 +31,14 @@ test "it isn't if that car can be parked behind a held one, until a better car i
   expect not is_breach_unavoidable(board(["-", "s"], line: "s", holds: [held(11), held(21)]))
 }
 
+test "waiting for an open hold isn't a way out, and a car that can never leave isn't a breach" {
+  open = [held(11, until: none)]
+  expect is_breach_unavoidable(board(["-", ""], line: "s", coming: "s", holds: open))
+  expect is_breach_unavoidable(board(["-", "s"], line: "s", holds: open + [held(21)]))
+  expect cars_until_breach(board(["s", ""], line: "s", holds: open)) is none
+  expect cars_until_breach(board(["s"], line: "s", coming: "s", holds: open)) is none
+}
+
 test "nothing is unavoidable once the shift is over, or for a car that hasn't been announced" {
   expect cars_until_breach(board(["", ""], line: "s")) is none
   for ready in [7, 8] {
@@ -88,6 +96,7 @@ test "a breach is seen coming several cars ahead" {
 // `last_takt`.
 fn can_stay_clean(shift: Shift, count: Int, last_takt: Int = 999) -> Bool {
   if count == 0 or shift.is_over() or shift.takt > last_takt { return true }
+  if shift.needs_lift() { return false }
 
   var choices: List<Move> = [:wait]
   for lane in 0..shift.lanes.size { choices += [:park(lane), :release(lane, [])] }
@@ -167,4 +176,38 @@ test "the forecast is as sound for any buffer and limits, and ignores holds that
 
   // The boards reach each kind of answer often enough to mean something.
   expect seen.size == horizon + 6 and seen.all((_, count) => count >= 50)
+}
+
+// Whether any car could ever leave, with or without a breach, if no hold is lifted.
+fn can_any_leave(shift: Shift, last_takt: Int) -> Bool {
+  if shift.has_car_to_release() { return true }
+  if shift.takt > last_takt { return false }
+
+  for move in [Move.wait] + List.filled_by(shift.lanes.size, lane => Move.park(lane)) {
+    var after = copy shift
+    move.make(edit after) catch _ { continue }
+    if can_any_leave(after, last_takt) { return true }
+  }
+
+  false
+}
+
+test "with open holds, a forecast is just what trying every move but a lift finds" {
+  set_time_limit(120s)
+  var seen = Map<Text, Int>()
+  for seed in 0..3000 {
+    var shift = random_board(seed)
+    for at, number in [11, 21, 31, 91, 92] {
+      if (seed >> at) & 1 == 1 { shift.hold_open(number) }
+    }
+
+    // On these boards, every car has come and every other hold has ended by takt 6.
+    can_leave = can_any_leave(shift, 6)
+    is_unavoidable = is_breach_unavoidable(shift)
+    expect is_unavoidable == (can_leave and not can_stay_clean(shift, 1))
+    if cars_until_breach(shift) is some(count) { expect not can_stay_clean(shift, count) }
+    if not shift.has_car_to_release() { seen.get_or_insert("{can_leave} {is_unavoidable}", 0) += 1 }
+  }
+
+  expect seen.size == 3 and seen.all((_, count) => count >= 50)
 }

@@ -21,3 +21,8 @@ test "a reason for a release puts a breach first, and then lateness" {
     == "It fits, since there's room for sunroof, hybrid and leather now."
   expect reason(car(1)) == "It has no options, so every station gets a rest."
 }
+
+test "a reason for parking behind an open hold names no takt" {
+  shift = board(["- -"], coming: "-", holds: [held(11, until: none), held(12)])
+  expect for_parking(shift, 0) == "It queues behind 11, whose hold has to be lifted."
+}

@@ -47,6 +47,8 @@ view ParkStep() {
       title="Park {car.number} in lane {letter(lane)}"
       reason={reasons.for_parking(shift, lane)}
     />
+  } else if any lane in 0..shift.lanes.size { shift.can_park(lane) } {
+    <Step title="Don't park yet" reason="The only room is behind an open hold."/>
   } else if shift.arriving() is not none {
     <Step title="Nowhere to park" reason="Every lane is full."/>
   } else if shift.coming.is_empty() {
