@@ -1,0 +1,131 @@
+// Splits a sheet's text into rows of cells, and finds which column each cell is in.
+import csv { Separator }
+import unicode
+
+pub table Column | is_required: Bool {
+  car            | true
+  place          | true
+  options        | true
+  due            | true
+  ready          | false
+  held           | false
+  part           | false
+  color          | false
+}
+
+// One car's row, which begins on this line of the text. Lines are counted from 1.
+pub data Record { line: Int, cells: Map<Column, Text> }
+
+// It has no line if it's about the whole sheet.
+pub data Fault { line: Int?, reason: Text }
+
+// What a heading row sets. A column is none if its heading is blank or unknown.
+type Layout { separator: Separator, headings: List<Text>, columns: List<Column?> }
+
+// A line that isn't blank gives headings, a record or a fault, so none is passed over.
+pub fn split(text: Str, edit faults: List<Fault>) -> List<Record> {
+  lines = text.replace("\r\n", "\n").replace("\r", "\n").replace("\u{feff}", "").lines()
+  var found = List<Record>(), layout: Layout? = none, next = 0
+  while next < lines.size {
+    rest = lines[next..]
+    next += 1
+    line = next
+    if unicode.trim(rest[0].replace(",", "").replace(";", "")).is_empty() { continue }
+
+    if headings_in(rest[0], layout) is some(fresh) {
+      for reason in fresh.mistakes() { faults.push(Fault { line, reason }) }
+      layout = fresh
+      continue
+    }
+
+    some(current) = layout else {
+      faults.push(Fault { line, reason: "There's no row of headings above it." })
+      continue
+    }
+
+    (cells, length) = first_row(rest, current.separator) else {
+      faults.push(Fault { line, reason: "A quote is out of place, or isn't closed." })
+      continue
+    }
+
+    next += length - 1
+    if cells.all(cell => cell.is_empty()) { continue }
+    if current.has_stray(cells) {
+      faults.push(Fault { line, reason: "A cell has no heading." })
+    }
+
+    found.push(Record { line, cells: current.by_column(cells) })
+  }
+
+  found
+}
+
+// The first row's cells, and how many lines it takes, since a quoted cell can have line breaks.
+fn first_row(lines: [Str], separator: Separator) -> (List<Text>, Int)? {
+  leniency = csv.Leniency { quotes: :allow_bare, trim_around_quotes: true }
+  var reader = csv.line_reader_with(csv.Options { separator, leniency })
+  for at, line in lines {
+    match reader.add_line(line) {
+      :row => return (reader.row.map(cell => copy unicode.trim(cell)), at + 1)
+      :invalid(_) => return none
+      :need_input => {}
+    }
+  }
+
+  none
+}
+
+// A part can be called anything, even "car;place". So a row that has a car's number where one is
+// expected is never taken for headings, and nor is one with a single heading in it.
+fn headings_in(line: Str, current: Layout?) -> Layout? {
+  if current is some(layout) and layout.has_car_number(line) { return none }
+
+  separators: List<Separator> = [',', ';', '\t']
+  best = try separators.filter_map(it => Layout.read(line, it)).max_by(it => it.known())
+  if best.known() >= 2 { best } else { none }
+}
+
+fn Layout.read(line: Str, separator: Separator) -> Layout? {
+  (headings, _) = try first_row([line], separator)
+  Layout { separator, columns: headings.map(it => Column.from_name(it.lower_ascii())), headings }
+}
+
+fn Layout.known(self) -> Int { @columns.count(column => column is not none) }
+
+fn Layout.has_car_number(self, line: Str) -> Bool {
+  (cells, _) = first_row([line], @separator) else return false
+  @by_column(cells).get(:car)?.to_int() is not none
+}
+
+fn Layout.mistakes(self) -> List<Text> {
+  var found = List<Text>()
+  for at, heading in @headings {
+    if @columns[at] is none and not heading.is_empty() {
+      found.push("\"{heading}\" isn't a heading.")
+    }
+  }
+
+  for column in Column.all {
+    count = @columns.count(it => it == column)
+    if count > 1 { found.push("The heading \"{column.name}\" is repeated.") }
+    if count == 0 and column.is_required { found.push("The heading \"{column.name}\" is missing.") }
+  }
+
+  found
+}
+
+// Spreadsheets pad rows with blank cells, and leave them off, so only a filled one can be stray.
+fn Layout.has_stray(self, cells: [Text]) -> Bool {
+  any at, cell in cells {
+    not cell.is_empty() and (at >= @headings.size or @headings[at].is_empty())
+  }
+}
+
+fn Layout.by_column(self, cells: [Text]) -> Map<Column, Text> {
+  var found = Map<Column, Text>()
+  for at, it in @columns {
+    if it is some(column) { found[column] = copy cells.get(at) else "" }
+  }
+
+  found
+}
