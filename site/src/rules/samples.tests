@@ -106,3 +106,23 @@ fn random_cars(edit rng: Rng, count: Size, first: Int, demand: F64 = 0.25) -> Li
     due: rng.below(8),
   })
 }
+
+// The sheet of the ticket's cases, which is for three lanes of two places.
+pub const first_sheet = """
+  car,place,options,due,ready,held,part,color
+  501,sent,sunroof,,,,,
+  502,sent,,,,,,
+  611,A,sunroof,3,,,,red
+  612,A,,0,,,,
+  621,B,tow bar+leather,5,,open,"axle, rear",blue
+  622,B,,2,,,,
+  631,C,hybrid,4,,3,seats,
+  701,paint,leather,6,,,,
+  702,paint,,7,4,,,white
+  703,paint,sunroof,8,,,,
+  """
+
+// Paint cars with no options, which are all at the gate. Car n is due at n.
+pub fn long_sheet(count: Size) -> Text {
+  "car,place,options,due,ready\n" + List.filled_by(count, at => "{at + 1},paint,,{at + 1},1\n").join("")
+}

@@ -1,0 +1,117 @@
+import ./samples { first_sheet, long_sheet }
+
+fn faults_of(text: Str) -> List<Text> {
+  _ = read(text, 3, 2) catch faulty {
+    return faulty.faults.map(it => "{it.line else 0}: {it.reason}")
+  }
+
+  []
+}
+
+fn faulty_lines(text: Str) -> List<Int> {
+  _ = read(text, 3, 2) catch faulty { return faulty.faults.filter_map(it => it.line) }
+  []
+}
+
+const headings = "car,place,options,due,ready,held,part,color\n"
+
+test "every column is read, and a blank one has its meaning" {
+  rows = read(first_sheet, 3, 2)
+  expect rows.map(row => row.place)
+    == [:sent, :sent, :lane(0), :lane(0), :lane(1), :lane(1), :lane(2), :paint, :paint, :paint]
+  expect rows[4].car == Car { number: 621, options: [:tow_bar, :leather], paint: :blue, due: 5 }
+  expect rows.filter_map(row => row.lack)
+    == [Lack { part: "axle, rear", until: none }, Lack { part: "seats", until: 3 }]
+  expect rows[7..].map(row => (row.car.ready, row.car.paint))
+    == [(1, :silver), (4, :white), (5, :silver)]
+}
+
+test "tabs and semicolons give the same rows as commas" {
+  separator = each(";", "\t")
+  text = first_sheet.replace(",", separator).replace("\"axle{separator} rear\"", "axle, rear")
+  expect read(text, 3, 2) == read(first_sheet, 3, 2)
+}
+
+test "case and spaces are ignored, except that a part stays as it's written" {
+  rows = read(headings + " 7 , b , Leather + TOW BAR+leather , -3 ,, OPEN , Left  Tür , Red", 3, 2)
+  car = Car { number: 7, options: [:tow_bar, :leather], paint: :red, due: -3 }
+  expect rows == [Row { car, place: :lane(1), lack: Lack { part: "Left  Tür", until: none } }]
+}
+
+test "due is ignored for a sent car, ready outside the paint shop, and a part without a hold" {
+  rows = read(headings + "1,sent,,soon,x\n2,A,,1,x,,seats\n3,A,,1,,2", 3, 2)
+  expect rows.map(row => row.lack) == [none, none, Lack { part: "parts", until: 2 }]
+}
+
+test "every faulty line is listed, with all of its reasons" {
+  text = first_sheet
+    .replace("612", "611")
+    .replace("631,C", "631,D")
+    .replace("702,paint,", "702,paint,sunrof")
+  expect faults_of(text) == [
+    "5: Car 611 is already on line 4.",
+    `8: The place column is "D", and has to be "sent", "paint" or a lane from A to C.`,
+    `10: The options column is "sunrof", and has to be any of sunroof, tow bar, hybrid, leather, joined by "+".`,
+  ]
+  expect faults_of(headings + "1,sent,,,,open,,,x\n\n1,sent")
+    == ["2: A cell has no heading. A sent car can't be held.", "4: Car 1 is already on line 2."]
+}
+
+test "one fault is enough to refuse a sheet" {
+  (was, now, fault) = each(
+    ("held", "hold", `1: "hold" isn't a heading.`),
+    ("701,paint", "701,A", "9: Lane A has only 2 places."),
+    ("502,sent,,,,", "502,sent,,,,4", "3: A sent car can't be held."),
+    (
+      "sunroof,8,",
+      "sunroof,8,3",
+      "11: It has to be ready in a takt from 4 to 9999, since the paint car before it is ready at 4.",
+    ),
+    (
+      "sunroof,3",
+      "sunroof,",
+      "4: The due column is blank, and has to be a takt from -9999 to 9999.",
+    ),
+  )
+  expect faults_of(first_sheet.replace(was, now)) == [fault]
+}
+
+test "a missing column is reported once, and not in every row" {
+  expect faults_of("car,place,options\n1,A,\n2,paint,") == [`1: The heading "due" is missing.`]
+}
+
+test "each range takes its ends, and nothing beyond them" {
+  (row, good, bad) = each(
+    ("?,A,,1", "1 999999", "0 1000000 -1 1.5 x 99999999999999999999"),
+    ("1,A,,?", "-9999 0 9999", "-10000 10000 1e3"),
+    ("1,paint,,1,?", "1 9999", "0 10000 x"),
+    ("1,A,,1,,?", "2 9999 open", "1 10000 yes"),
+    ("1,?,,1", "a C paint", "D AB 1"),
+    ("1,A,?,1", "hybrid", "hybrid+ + tow_bar"),
+    ("1,A,,1,,,,?", "graphite", "pink"),
+    ("1,A,,1,,2,?", "ü".repeat(30), "x".repeat(31)),
+  )
+  for word in good.words() { expect faulty_lines(headings + row.replace("?", word)) == [] }
+  for word in bad.words() {
+    expect faulty_lines(headings + row.replace("?", word)) == [2]
+  }
+}
+
+test "a blank ready can't go past the last takt" {
+  expect faulty_lines(headings + "1,paint,,1,9998\n2,paint,,1\n3,paint,,1\n4,paint,,1,9999") == [4]
+}
+
+test "a sheet has up to 600 cars, of which one is still to be sent" {
+  expect read(long_sheet(600), 5, 4).size == 600
+  expect faults_of(long_sheet(601)) == ["602: A sheet can have only 600 cars."]
+  expect faulty_lines(long_sheet(600) + "601,sent") == [602]
+  for text in ["", headings, headings + "1,sent"] {
+    expect faults_of(text) == ["0: The sheet has no car that's still to be sent."]
+  }
+}
+
+test "a second sheet carries on from the first" {
+  second = "\nDue;Car;Place;Options\n2;801;c;\n3;802;paint;\n"
+  expect read(first_sheet + second, 3, 2)[11].car.ready == 6
+  expect faulty_lines(first_sheet + second + "4;803;C;\n5;501;paint;") == [15, 16]
+}
