@@ -29,7 +29,9 @@ pub fn advise(shift: Shift) -> Advice {
 
   var seen = outlook.known(shift)
   plan = best_plan(seen)
-  next = copy plan.moves.first()
+
+  // There's no plan while the only cars left haven't been announced.
+  next: Move? = if shift.must_wait() { :wait } else { copy plan.moves.first() }
   some(:park(lane)) = next else return Advice { releases: plan.shift.releases, next }
 
   // Planning afresh from after the parking gives the same release as the next advice will, unless
@@ -46,8 +48,13 @@ pub fn advise(shift: Shift) -> Advice {
 pub fn take_turn(edit shift: Shift) -> ignorable Bool {
   if shift.needs_lift() { return false }
 
-  move = best_plan(outlook.known(shift)).moves.first() else return false
-  make(move, edit shift)
+  next: Move? = if shift.must_wait() {
+    :wait
+  } else {
+    copy best_plan(outlook.known(shift)).moves.first()
+  }
+
+  make(next else return false, edit shift)
   true
 }
 

@@ -20,6 +20,8 @@ pub table Paint | label: Str | color: Literal {
   green         | "Green"    | "#4d7a66"
 }
 
+pub Paint is Json
+
 // Time is counted in takts. A takt is one beat of the assembly line, in which it takes one car.
 pub data Car {
   key number: Int,
@@ -30,6 +32,8 @@ pub data Car {
   // The last takt in which it can be released on time.
   due: Int = 999,
 }
+
+pub Car is Json
 
 pub fn Car.has(self, option: Option) -> Bool { @options.has(option) }
 

@@ -2,7 +2,7 @@
 import json { Json }
 import ./cars { Option }
 import ./holds { is_held }
-import ./orders
+import ./opening
 import ./setup { Setup }
 import ./shift { Shift }
 
@@ -92,7 +92,7 @@ pub fn Logbook.replay(self) -> Shift {
     Move.make.calls.size == @moves.size and every move in @moves { Move.make(move) returned _ }
   }
 
-  var shift = orders.begin_shift(@setup)
+  var shift = opening.begin_shift(@setup)
   for move in @moves { move.make(edit shift) }
   shift
 }

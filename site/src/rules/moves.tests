@@ -1,5 +1,7 @@
 // A saved shift is only its setup and its moves, so it depends on the order books staying as they
 // are. If one of these tests fails, the shifts that people have saved will change or be set aside.
+import ./orders
+import ./samples { first_sheet, with_sheet }
 import ./setup { Roster }
 
 const saved = `{"setup":{"roster":"early","book":1,"lanes":2,"places":2,"limits":{"sunroof":{"most":1,"run":3},"tow_bar":{"most":1,"run":4},"hybrid":{"most":2,"run":5},"leather":{"most":1,"run":2}}},"moves":[{"hold":112},{"park":0},"wait",{"lift_hold":112},{"park":1},{"release":[1,[]]},{"release":[1,[]]},{"lift_hold":108},{"release":[0,[]]},{"release":[0,["sunroof","hybrid"]]}]}`
@@ -32,4 +34,22 @@ fn fingerprint(roster: Roster) -> Int {
 
 test "the order books bring the cars and shortages that shifts were saved with" {
   expect Roster.all.map(fingerprint) == [702337865, 894630649, 276431661]
+}
+
+test "a saved sheet reads back, unless it was edited into one that the reader would refuse" {
+  logbook = Logbook { setup: with_sheet(first_sheet), moves: [:hold_open(612), :park(2)] }
+  text = json.encode(logbook)
+  expect read_logbook(text) == logbook
+
+  (was, now) = each(
+    (`"number":612`, `"number":611`),
+    (`"number":612`, `"number":0`),
+    (`{"lane":2}`, `{"lane":1}`),
+    (`{"lane":2}`, `{"lane":3}`),
+    (`"ready":5`, `"ready":3`),
+    (`"until":3`, `"until":1`),
+    (`"due":8`, `"due":-10000`),
+    (`"seats"`, `""`),
+  )
+  expect text.contains(was) and read_logbook(text.replace(was, now)) is none
 }

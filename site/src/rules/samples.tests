@@ -3,7 +3,8 @@ import random { Rng }
 import ./cars { Car, Option }
 import ./holds { Hold }
 import ./shift { Handover, Shift }
-import ./setup { largest_side, smallest_side }
+import ./setup { Setup, largest_side, smallest_side }
+import ./sheet_reader
 import ./spacing { Limit, Limits, longest_run }
 
 pub const limits = Limits {
@@ -125,4 +126,8 @@ pub const first_sheet = """
 // Paint cars with no options, which are all at the gate. Car n is due at n.
 pub fn long_sheet(count: Size) -> Text {
   "car,place,options,due,ready\n" + List.filled_by(count, at => "{at + 1},paint,,{at + 1},1\n").join("")
+}
+
+pub fn with_sheet(text: Str, lanes: Size = 3, places: Size = 2) -> Setup {
+  Setup { lanes, places, sheet: sheet_reader.read(text, lanes, places) }
 }

@@ -1,5 +1,6 @@
 // What a controller chooses before a shift begins.
 import json { Json }
+import ./sheet { Row, fits }
 import ./spacing { Limit, Limits }
 
 // The order books get harder through the day. `demand` is the chance that a car has an option where
@@ -32,7 +33,9 @@ pub data Setup {
   lanes: Side = 5,
   places: Side = 4,
   limits: Limits = usual_limits,
-}
+  // Our own cars, which take the place of the roster and the order book.
+  sheet: List<Row>? = none,
+} where not (sheet is some(rows) and not fits(rows, lanes, places))
 
 pub Roster is Json
 pub Setup is Json

@@ -1,5 +1,9 @@
 // A sheet of our own cars, with a row for each.
+import json { Json }
 import ./cars { Car }
+import ./holds { Hold }
+import ./shift { Handover, Shift }
+import ./spacing { Limits }
 
 pub const most_cars = 600
 pub const last_number = 999_999
@@ -14,6 +18,60 @@ pub data Lack { part: Text, until: Int? }
 // Within each place, the oldest or front car's row comes first.
 pub data Row { car: Car, place: Place, lack: Lack? = none }
 
+pub Place is Json
+pub Lack is Json
+pub Row is Json
+
 pub fn cars_in(rows: [Row], place: Place) -> List<Car> {
   rows.filter(row => row.place == place).map(row => row.car)
+}
+
+// Whether a shift can begin with these rows, in this buffer. The reader says why not, and this
+// keeps the rules for a sheet that comes from storage too.
+pub fn fits(rows: [Row], lanes: Size, places: Size) -> Bool {
+  painted = cars_in(rows, :paint)
+  rows.size <= most_cars
+    and rows.any(row => row.place != :sent)
+    and rows.all(row => row.is_in_range(lanes))
+    and Set.of(rows.map(row => row.car.number)).size == rows.size
+    and (every lane in 0..lanes { cars_in(rows, :lane(lane)).size <= places })
+    and every at in 1..painted.size { painted[at - 1].ready <= painted[at].ready }
+}
+
+fn Row.is_in_range(self, lanes: Size) -> Bool {
+  is_placed = match @place {
+    :sent => @lack is none
+    :lane(lane) => lane < lanes and @car.ready == 0
+    :paint => 1 <= @car.ready <= last_takt
+  }
+
+  is_placed
+    and 1 <= @car.number <= last_number
+    and -last_takt <= @car.due <= last_takt
+    and not (@lack is some(lack) and not lack.is_in_range())
+}
+
+fn Lack.is_in_range(self) -> Bool {
+  1 <= @part.char_count() <= longest_part and not (@until is some(end) and not 2 <= end <= last_takt)
+}
+
+fn holds_of(rows: [Row]) -> List<Hold> {
+  rows.filter_map(row => {
+    lack = try row.lack
+    Hold { number: row.car.number, part: lack.part, from: 1, until: lack.until }
+  })
+}
+
+pub fn begin_shift(rows: [Row], lanes: Size, places: Size, limits: Limits) -> Shift {
+  require places > 0
+  require every lane in 0..lanes { cars_in(rows, :lane(lane)).size <= places }
+
+  Shift(Handover {
+    limits,
+    places,
+    lanes: List.filled_by(lanes, lane => cars_in(rows, :lane(lane))),
+    coming: cars_in(rows, :paint),
+    line: cars_in(rows, :sent),
+    holds: holds_of(rows),
+  })
 }

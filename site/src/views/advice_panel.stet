@@ -53,8 +53,10 @@ view ParkStep() {
     <Step title="Nowhere to park" reason="Every lane is full."/>
   } else if shift.coming.is_empty() {
     <Step title="Nothing to park" reason="The paint shop has sent its last car."/>
-  } else {
+  } else if shift.coming[0].ready == shift.takt + 1 {
     <Step title="Nothing to park" reason="The next car comes in the next takt."/>
+  } else {
+    <Step title="Nothing to park" reason="The next car comes in takt {shift.coming[0].ready}."/>
   }
 }
 

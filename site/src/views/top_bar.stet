@@ -11,7 +11,11 @@ pub view TopBar() {
     <img src="/icon.svg" alt="" width="34" height="34"/>
     <hgroup>
       <h1>"Car Sequence Buffer"</h1>
-      <p>"{session.setup.roster.label}, order book {session.setup.book}"</p>
+      if session.setup.sheet is none {
+        <p>"{session.setup.roster.label}, order book {session.setup.book}"</p>
+      } else {
+        <p>"Our own cars"</p>
+      }
     </hgroup>
     <dl>
       <div><dt>"Takt"</dt><dd>"{session.shift.takt}"</dd></div>

@@ -1,0 +1,57 @@
+// Working a shift from a sheet. The first sheet and its answers come from the ticket's cases.
+import test_tabs { BrowserTab, css, wait }
+import ./desk { lane, open_shift, release }
+import ./rules/samples { first_sheet, with_sheet }
+
+with test_tabs
+
+fn score(tab: BrowserTab) -> List<Text> { tab.texts(css("header dd")) }
+
+test "a sheet's cars, holds and line are on the board" {
+  tab = open_shift(with_sheet(first_sheet))
+  expect tab.is_visible("Our own cars") and score(tab)[..2] == ["1", "0 of 8"]
+  expect ["A", "B", "C"].map(it => lane(tab, it)) == ["611 612", "621 622", "631"]
+  expect tab.texts(css(".arriving b")) == ["701"] and tab.texts(css(".sent b")) == ["501", "502"]
+  expect tab.texts(css("#overdue li")) == ["612 in lane A 1 late"]
+  expect tab.texts(css("#held p")) == [
+    "621 in lane B is held for axle, rear until it's lifted.",
+    "Trapped behind it: 622",
+    "631 in lane C has no seats until takt 3.",
+  ]
+
+  release(tab, "A")
+  expect tab.is_visible("A breach can't be avoided")
+  expect tab.texts(css("dialog figcaption")) == ["Sunroof: 2 in a run of 3. The limit is 1 in 3."]
+}
+
+test "a car on an open hold in the paint shop can be parked, and stays held" {
+  tab = open_shift(with_sheet(first_sheet.replace("leather,6,,", "leather,6,,open")))
+  expect tab.is_visible("701 in the paint shop is held for parts until it's lifted.")
+  tab.click("Park in lane C")
+  release(tab, "A")
+  tab.click("Release 611 anyway")
+  tab.click("Autoplay")
+  wait(20s)
+  expect lane(tab, "C") == "701"
+
+  for _ in 0..20 { tab.click("Wait a takt") }
+  release(tab, "C")
+  expect lane(tab, "C") == "701" and tab.is_disabled("Release from lane C")
+  expect score(tab)[..2] == ["26", "5 of 8"]
+}
+
+test "autoplay waits for a car that hasn't been announced" {
+  tab = open_shift(with_sheet("car,place,options,due,ready\n1,paint,,12,10\n2,paint,,99,99"))
+  expect tab.texts(css(".step p"))
+    == ["The next car comes in takt 10.", "The line will have to wait a takt."]
+  tab.click("Autoplay")
+  wait(7500ms)
+  expect score(tab) == ["11", "1 of 2", "0", "0"]
+}
+
+test "the adviser says why it leaves a car at the gate" {
+  rows = "car,place,options,due,held\n1,A,,1,open\n2,B,,1\n3,B,,2\n4,paint,,3"
+  tab = open_shift(with_sheet(rows, lanes: 2))
+  expect tab.texts(css(".step b")) == ["Don't park yet", "Release 2 from lane B"]
+  expect tab.texts(css(".step p"))[0] == "The only room is behind an open hold."
+}

@@ -1,0 +1,10 @@
+// The board that a shift begins with, whether its cars are made up or our own.
+import ./orders
+import ./setup { Setup }
+import ./sheet
+import ./shift { Shift }
+
+pub fn begin_shift(setup: Setup) -> Shift {
+  rows = setup.sheet else return orders.begin_shift(setup)
+  sheet.begin_shift(rows, setup.lanes, setup.places, setup.limits)
+}
