@@ -33,3 +33,14 @@ pub fn toasts_say(tab: BrowserTab, words: Str) -> Bool { tab.has_text(css(".toas
 pub fn release(tab: BrowserTab, letters: Str) {
   for letter in letters.words() { tab.click("Release from lane {letter}") }
 }
+
+// Pastes a sheet into the form, and tries to start it.
+pub fn start_sheet(tab: BrowserTab, text: Str, lanes: Int = 3, places: Int = 2) {
+  tab.click("New shift")
+  tab.click("Our own cars")
+  tab.type("Lanes", "{lanes}")
+  tab.type("Places in each", "{places}")
+  tab.type("Sheet", "")
+  tab.paste("Sheet", text)
+  tab.click("Start shift")
+}

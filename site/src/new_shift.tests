@@ -1,5 +1,6 @@
 import test_tabs { css, open_tab }
-import ./desk { lane, release }
+import ./desk { lane, release, start_sheet }
+import ./rules/samples { first_sheet, long_sheet }
 
 with test_tabs
 
@@ -54,4 +55,75 @@ test "undo brings back a shift that was abandoned by mistake" {
   tab.click("Start shift")
   tab.click("Undo")
   expect lane(tab, "B") == "109 122" and lane(tab, "E") == "114 117"
+}
+
+test "a pasted sheet starts a shift with the form's buffer and limits, in every tab" {
+  (tab, other) = (open_tab("/"), open_tab("/"))
+  tab.click("New shift")
+  tab.type("Order book", "")
+  tab.click("Our own cars")
+  tab.type("Lanes", "4")
+  tab.type("Sunroof: most cars", "2")
+  tab.type("Sheet", first_sheet.replace(",", "\t"))
+  tab.click("Start shift")
+
+  for it in [tab, other] {
+    expect ["A", "B", "C", "D"].map(letter => lane(it, letter)) == ["611 612", "621 622", "631", ""]
+    expect it.count(css(".lane")) == 4 and it.texts(css(".station .limit"))[0] == "2 in 3"
+  }
+}
+
+test "a faulty sheet starts nothing, and keeps its text beside the list of faults" {
+  tab = open_tab("/")
+  release(tab, "B")
+  saved = tab.stored(:local, "shift")
+  text = first_sheet
+    .replace("612", "611")
+    .replace("631,C", "631,D")
+    .replace("702,paint,", "702,paint,sunrof")
+  start_sheet(tab, text)
+  expect tab.texts(css(".faults b")) == ["Line 5:", "Line 8:", "Line 10:"]
+  expect tab.texts(css(".faults li"))[0] == "Line 5: Car 611 is already on line 4."
+  expect tab.value("Sheet") == text and tab.stored(:local, "shift") == saved
+
+  // The buffer in the form is the one that the sheet has to fit.
+  tab.type("Lanes", "4")
+  tab.click("Start shift")
+  expect tab.texts(css(".faults b")) == ["Line 5:", "Line 10:"]
+  tab.click("Cancel")
+  expect lane(tab, "B") == "109 122"
+
+  start_sheet(tab, long_sheet(601))
+  expect tab.texts(css(".faults li")) == ["Line 602: A sheet can have only 600 cars."]
+}
+
+test "a sheet can be opened from a file, if that's text" {
+  tab = open_tab("/")
+  tab.click("New shift")
+  tab.click("Our own cars")
+  tab.add_file("cars.csv", "text/csv", concat(["\u{feff}", first_sheet.replace("\n", "\r\n")]))
+  tab.add_file("cars.xlsx", "application/zip", [0x50, 0x4b, 0xff, 0xfe])
+  tab.type(css("input[type=file]"), "cars.csv")
+  tab.type(css("input[type=file]"), "cars.xlsx")
+  expect tab.has_text(css(".faults"), "That file isn't UTF-8 text.")
+  tab.click("Start shift")
+  expect lane(tab, "B") == "621 622"
+}
+
+test "made-up cars can be chosen again after our own" {
+  tab = open_tab("/")
+  start_sheet(tab, first_sheet)
+  tab.click("New shift")
+  expect tab.is_checked("Our own cars") and tab.value("Sheet") == ""
+  tab.click("Early shift")
+  tab.click("Start shift")
+  expect tab.is_visible("Early shift, order book 2") and tab.texts(css("header dd"))[1] == "0 of 24"
+}
+
+test "the keyboard can leave the sheet without closing the form" {
+  tab = open_tab("/")
+  start_sheet(tab, "car")
+  tab.press_in("Sheet", "escape")
+  tab.press("tab")
+  expect tab.is_focused(css(".faults")) and tab.value("Sheet") == "car"
 }

@@ -28,6 +28,8 @@
 }
 
 .rosters small { flex-basis: 100%; font-size: 12px }
+.rosters .own { grid-column: 1 / -1 }
+.rosters .own small { flex-basis: auto; margin-left: auto }
 form > p { margin: -8px 0 0; font-size: 12px }
 form > p:not(.danger) { color: var(--faint) }
 .limits { display: grid; gap: 6px }

@@ -2,19 +2,34 @@
 import widgets/dialog
 import ../commands
 import ../rules/cars { Option }
+import ../rules/records { Fault }
 import ../rules/setup { BookNumber, Roster, Setup, largest_side, last_book, smallest_side }
+import ../rules/sheet { most_cars }
+import ../rules/sheet_reader
 import ../rules/spacing { Limit, longest_run }
 import ../session
 import ./car { OptionBadge }
+import ./sheet_field { SheetField }
 
 pub view NewShift() {
-  var draft = copy session.setup
+  var draft = Setup { ..session.setup, sheet: none }
   var book: BookNumber? = session.setup.next_book()
+  var is_own = session.setup.sheet is not none
+  var text = ""
+  var faults = List<Fault>()
 
-  fn chosen() -> Setup? { Setup { ..@draft, book: try @book } }
+  fn chosen() -> Setup? {
+    if not @is_own { return Setup { ..@draft, book: try @book } }
+    Setup { ..@draft, sheet: sheet_reader.read(@text, @draft.lanes, @draft.places) }
+  }
 
   fn start() {
-    session.begin(chosen() else return)
+    setup = chosen() catch faulty {
+      @faults = faulty.faults
+      return
+    }
+
+    session.begin(setup else return)
     commands.close_dialog()
   }
 
@@ -28,17 +43,32 @@ pub view NewShift() {
               type="radio"
               name="roster"
               aria-label={roster.label}
-              checked={@draft.roster == roster}
-              autofocus={@draft.roster == roster}
-              on.change={@draft.roster = roster}
+              checked={not @is_own and @draft.roster == roster}
+              autofocus={not @is_own and @draft.roster == roster}
+              on.change={(@is_own, @draft.roster) = (false, roster)}
             />
             <b>{roster.label}</b>
             <small>"{roster.cars} cars, {roster.shortages} shortages"</small>
           </label>
         }
+        <label class="own">
+          <input
+            type="radio"
+            name="roster"
+            aria-label="Our own cars"
+            checked={@is_own}
+            autofocus={@is_own}
+            on.change={@is_own = true}
+          />
+          <b>"Our own cars"</b>
+          <small>"A sheet of up to {most_cars} cars"</small>
+        </label>
       </div>
+      if @is_own { <SheetField text={edit @text} faults={edit @faults}/> }
       <div class="fields">
-        <label>"Order book" <input inputmode="numeric" value={edit @book}/></label>
+        if not @is_own {
+          <label>"Order book" <input inputmode="numeric" value={edit @book}/></label>
+        }
         <label>
           "Lanes"
           <Choice
@@ -58,11 +88,11 @@ pub view NewShift() {
           />
         </label>
       </div>
-      if @book is none {
+      if not @is_own and @book is none {
         <p class="danger" role="alert">
           "The order book has to be a number from 1 to {last_book}."
         </p>
-      } else {
+      } else if not @is_own {
         <p>"The same shift and order book always bring the same cars."</p>
       }
       <div class="limits">
@@ -73,7 +103,7 @@ pub view NewShift() {
       </div>
       <footer>
         <button type="button" on.click={commands.close_dialog()}>"Cancel"</button>
-        <button class="primary" disabled={@book is none}>"Start shift"</button>
+        <button class="primary" disabled={not @is_own and @book is none}>"Start shift"</button>
       </footer>
     </form>
   </dialog.Dialog>
