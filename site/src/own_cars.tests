@@ -1,7 +1,7 @@
 // Working a shift from a sheet. The first sheet and its answers come from the ticket's cases.
 import test_tabs { BrowserTab, css, wait }
 import ./desk { lane, open_shift, release }
-import ./rules/samples { first_sheet, with_sheet }
+import ./rules/samples { first_sheet, until_stuck, with_sheet }
 
 with test_tabs
 
@@ -54,4 +54,24 @@ test "the adviser says why it leaves a car at the gate" {
   tab = open_shift(with_sheet(rows, lanes: 2))
   expect tab.texts(css(".step b")) == ["Don't park yet", "Release 2 from lane B"]
   expect tab.texts(css(".step p"))[0] == "The only room is behind an open hold."
+}
+
+test "the report's comparisons end an open hold when the controller lifted it" {
+  tab = open_shift(with_sheet(first_sheet), until_stuck)
+  tab.click("Autoplay")
+  wait(5s)
+  tab.reload()
+  expect tab.is_visible("A hold has to be lifted.") and score(tab)[..2] == ["7", "6 of 8"]
+
+  tab.click("Lift the hold on 621")
+  release(tab, "B B")
+  wait(1s)
+  expect tab.is_visible("8 cars built, with 1 breach")
+  expect tab.texts(css(".measure .yours dd")) == ["1", "3", "0"]
+  expect tab.texts(css(".measure .by-adviser dd")) == ["1", "3", "0"]
+  expect tab.texts(css(".measure div:last-child > dd")) == ["1", "7", "4"]
+  expect tab.count(css(".report hgroup p")) == 1  // It isn't called rough.
+
+  tab.click("Work it again")
+  expect lane(tab, "B") == "621 622" and tab.is_disabled("Release from lane B")
 }

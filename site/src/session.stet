@@ -20,7 +20,7 @@ live store =
 
 pub live setup = @store.value.setup
 pub live shift = @store.value.replay() catch _ { panic("a logbook is checked before it's kept") }
-pub live has_changed_holds = @store.value.moves.any(move => move is :hold(_) | :hold_open(_) | :lift_hold(_))
+pub live moves_made = @store.value.moves
 pub live can_undo = @history.can_undo()
 pub live can_redo = @history.can_redo()
 

@@ -1,5 +1,6 @@
 import ./cars { Car }
 import ./orders
+import ./rerun
 import ./samples { board, held, numbers, random_board }
 import ./score
 import ./setup { Setup }
@@ -80,7 +81,7 @@ test "it avoids at least three quarters of the breaches that there would be with
     var shift = orders.begin_shift(setup)
     while take_turn(edit shift) {}
     advised += score.of(shift).breaches
-    unbuffered += score.without_buffer(setup).breaches
+    unbuffered += score.of(rerun.without_buffer(setup, [])).breaches
   }
 
   expect advised * 4 <= unbuffered

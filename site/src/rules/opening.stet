@@ -8,3 +8,8 @@ pub fn begin_shift(setup: Setup) -> Shift {
   rows = setup.sheet else return orders.begin_shift(setup)
   sheet.begin_shift(rows, setup.lanes, setup.places, setup.limits)
 }
+
+pub fn without_buffer(setup: Setup) -> Shift {
+  rows = setup.sheet else return orders.without_buffer(setup)
+  sheet.without_buffer(rows, setup.limits)
+}

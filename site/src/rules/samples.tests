@@ -2,6 +2,7 @@
 import random { Rng }
 import ./cars { Car, Option }
 import ./holds { Hold }
+import ./moves { Move }
 import ./shift { Handover, Shift }
 import ./setup { Setup, largest_side, smallest_side }
 import ./sheet_reader
@@ -122,6 +123,12 @@ pub const first_sheet = """
   702,paint,,7,4,,,white
   703,paint,sunroof,8,,,,
   """
+
+// The moves of the ticket's cases 2 and 3, which leave only 621 and 622.
+pub const until_stuck: List<Move> = [
+  :park(2), :release(0, [:sunroof]), :release(0, []), :release(2, []), :park(0), :release(2, []),
+  :park(2), :release(0, []), :release(2, []),
+]
 
 // Paint cars with no options, which are all at the gate. Car n is due at n.
 pub fn long_sheet(count: Size) -> Text {

@@ -1,7 +1,4 @@
 // How a shift has gone so far.
-import ./adviser
-import ./orders
-import ./setup { Setup }
 import ./shift { Shift }
 
 // A car that goes over two limits counts as two breaches.
@@ -21,12 +18,6 @@ pub fn of(shift: Shift) -> Score {
 // Breaches matter most, then a line that stands still, and then late cars.
 pub fn Score.beats(self, other: Score) -> Bool {
   (@breaches, @idle_takts, @late_cars) < (other.breaches, other.idle_takts, other.late_cars)
-}
-
-pub fn without_buffer(setup: Setup) -> Score {
-  var shift = orders.without_buffer(setup)
-  while adviser.take_turn(edit shift) {}
-  of(shift)
 }
 
 test "fewer breaches beat any number of late cars" {

@@ -75,3 +75,16 @@ pub fn begin_shift(rows: [Row], lanes: Size, places: Size, limits: Limits) -> Sh
     holds: holds_of(rows),
   })
 }
+
+// The same cars with one place between paint and assembly. The parked ones come first.
+pub fn without_buffer(rows: [Row], limits: Limits) -> Shift {
+  parked = rows.filter(row => row.place is :lane(_)).map(row => row.car)
+  Shift(Handover {
+    limits,
+    places: 1,
+    lanes: [[]],
+    coming: parked + cars_in(rows, :paint),
+    line: cars_in(rows, :sent),
+    holds: holds_of(rows),
+  })
+}

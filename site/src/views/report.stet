@@ -1,23 +1,24 @@
 // The end of a shift, set beside what the adviser would have done and what no buffer would.
 import ../commands
-import ../rules/adviser
-import ../rules/orders
+import ../rules/opening
+import ../rules/rerun { Rerun }
 import ../rules/score { Score }
 import ../session
 
 pub view Report() {
   var advised: Score? = none
   live yours = score.of(session.shift)
-  live unbuffered = score.without_buffer(session.setup)
+  live lifts = rerun.lifts(session.setup, session.shift)
+  live unbuffered = score.of(rerun.without_buffer(session.setup, @lifts))
 
   // A whole shift is too much work for one frame, so the page gets a turn between moves.
   task play_as_adviser {
-    restart on session.setup
+    restart on session.setup, @lifts
 
     @advised = none
-    var shift = orders.begin_shift(session.setup)
-    while adviser.take_turn(edit shift) { await sleep(1ms) }
-    @advised = score.of(shift)
+    var rival = Rerun(opening.begin_shift(session.setup), @lifts)
+    while rival.take_turn() { await sleep(1ms) }
+    @advised = score.of(rival.shift)
   }
 
   <section class="panel report" aria-labelledby="report">
@@ -34,7 +35,7 @@ pub view Report() {
             "The adviser is working the same shift…"
           }
         </p>
-        if session.has_changed_holds {
+        if rerun.is_rough(session.moves_made, @lifts) {
           <p>"You changed holds by hand, so the comparison is rough."</p>
         }
       </hgroup>
