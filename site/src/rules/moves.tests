@@ -50,6 +50,7 @@ test "a saved sheet reads back, unless it was edited into one that the reader wo
     (`"until":3`, `"until":1`),
     (`"due":8`, `"due":-10000`),
     (`"seats"`, `""`),
+    (`"seats"`, `" "`),
   )
   expect text.contains(was) and read_logbook(text.replace(was, now)) is none
 }

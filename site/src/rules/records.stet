@@ -32,7 +32,7 @@ pub fn split(text: Str, edit faults: List<Fault>) -> List<Record> {
     line = next
     if unicode.trim(rest[0].replace(",", "").replace(";", "")).is_empty() { continue }
 
-    if headings_in(rest[0], layout) is some(fresh) {
+    if headings_in(rest, layout) is some(fresh) {
       for reason in fresh.mistakes() { faults.push(Fault { line, reason }) }
       layout = fresh
       continue
@@ -77,11 +77,11 @@ fn first_row(lines: [Str], separator: Separator) -> (List<Text>, Int)? {
 
 // A part can be called anything, even "car;place". So a row that has a car's number where one is
 // expected is never taken for headings, and nor is one with a single heading in it.
-fn headings_in(line: Str, current: Layout?) -> Layout? {
-  if current is some(layout) and layout.has_car_number(line) { return none }
+fn headings_in(lines: [Str], current: Layout?) -> Layout? {
+  if current is some(layout) and layout.has_car_number(lines) { return none }
 
   separators: List<Separator> = [',', ';', '\t']
-  best = try separators.filter_map(it => Layout.read(line, it)).max_by(it => it.known())
+  best = try separators.filter_map(it => Layout.read(lines[0], it)).max_by(it => it.known())
   if best.known() >= 2 { best } else { none }
 }
 
@@ -92,8 +92,8 @@ fn Layout.read(line: Str, separator: Separator) -> Layout? {
 
 fn Layout.known(self) -> Int { @columns.count(column => column is not none) }
 
-fn Layout.has_car_number(self, line: Str) -> Bool {
-  (cells, _) = first_row([line], @separator) else return false
+fn Layout.has_car_number(self, lines: [Str]) -> Bool {
+  (cells, _) = first_row(lines, @separator) else return false
   @by_column(cells).get(:car)?.to_int() is not none
 }
 

@@ -27,8 +27,13 @@ test "a later heading row sets the columns and the separator afresh" {
 }
 
 test "a part that looks like headings doesn't start a new sheet" {
-  part =
-    each("car", ";car;place;options;due;", "\tcar\tplace\tdue\tx", "\"a\ncar,place,options,due\"")
+  part = each(
+    "car",
+    "\"\tplace\tplace\nx\"",
+    ";car;place;options;due;",
+    "\tcar\tplace\tdue\tx",
+    "\"a\ncar,place,options,due\"",
+  )
   found = read(headings + "1,,,,{part}\n2,,,,x")
   expect found.size == 2 and found[0].starts_with("2 1 ") and found[1].ends_with(" 2 x")
 }

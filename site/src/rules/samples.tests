@@ -124,6 +124,22 @@ pub const first_sheet = """
   703,paint,sunroof,8,,,,
   """
 
+// What case 2 hands over, after the first two of the moves below.
+pub const second_sheet = """
+  car,place,options,due,ready,held,part,color
+  501,sent,sunroof,,,,,silver
+  502,sent,,,,,,silver
+  611,sent,sunroof,,,,,red
+  612,A,,-1,,,,silver
+  621,B,tow bar+leather,4,,open,"axle, rear",blue
+  622,B,,1,,,,silver
+  631,C,hybrid,3,,2,seats,silver
+  701,C,leather,5,,,,silver
+  702,paint,,6,3,,,white
+  703,paint,sunroof,7,4,,,silver
+
+  """
+
 // The moves of the ticket's cases 2 and 3, which leave only 621 and 622.
 pub const until_stuck: List<Move> = [
   :park(2), :release(0, [:sunroof]), :release(0, []), :release(2, []), :park(0), :release(2, []),

@@ -1,5 +1,6 @@
 // A sheet of our own cars, with a row for each.
 import json { Json }
+import unicode
 import ./cars { Car }
 import ./holds { Hold }
 import ./shift { Handover, Shift }
@@ -52,7 +53,8 @@ fn Row.is_in_range(self, lanes: Size) -> Bool {
 }
 
 fn Lack.is_in_range(self) -> Bool {
-  1 <= @part.char_count() <= longest_part and not (@until is some(end) and not 2 <= end <= last_takt)
+  // The reader drops these characters, so a part that had them couldn't be handed over.
+  @part == unicode.trim(@part) and not (@part.has('\r') or @part.contains("\u{feff}")) and 1 <= @part.char_count() <= longest_part and not (@until is some(end) and not 2 <= end <= last_takt)
 }
 
 fn holds_of(rows: [Row]) -> List<Hold> {
