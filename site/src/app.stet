@@ -12,6 +12,7 @@ import ./views/attention { Attention }
 import ./views/breach_dialog { BreachDialog }
 import ./views/buffer { Buffer }
 import ./views/carrying { CarriedCar }
+import ./views/hand_over { HandOver }
 import ./views/help { Help }
 import ./views/log { Log }
 import ./views/new_shift { NewShift }
@@ -72,6 +73,7 @@ view Page() {
     <BreachDialog/>
     if commands.dialog == :help { <Help/> }
     if commands.dialog == :new_shift { <NewShift/> }
+    if commands.dialog == :hand_over { <HandOver/> }
     <toasts.ToastList/>
     <tooltips.Tooltips/>
   </div>

@@ -7,7 +7,7 @@ import ./views/carrying
 
 pub type Action = park(Size) | release(Size) | wait | follow | autoplay | undo | redo | open(Dialog)
 
-pub type Dialog = help | new_shift
+pub type Dialog = help | new_shift | hand_over
 
 pub var dialog: Dialog? = none
 

@@ -68,7 +68,13 @@ test "every dialog opens at its top, with the focus inside it, however short the
   tab = open_shift(Setup { limits: tightest })
   for (width, height) in [(568, 320), (320, 480), (1280, 500)] {
     tab.resize(width, height)
-    for button in ["Release from lane C", "Release from lane D", "How it works", "New shift"] {
+    for button in [
+      "Release from lane C",
+      "Release from lane D",
+      "How it works",
+      "New shift",
+      "Hand over",
+    ] {
       tab.click(button)
       expect tab.bounding_box(css("dialog h2")).y >= tab.bounding_box(css("dialog")).y >= 0.0
       expect tab.count(css("dialog :focus")) == 1

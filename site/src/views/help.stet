@@ -35,6 +35,10 @@ pub view Help() {
         <b>"The adviser "</b>
         "looks {takts_ahead} takts ahead, and knows only what you do. It can be beaten."
       </li>
+      <li>
+        <b>"Our own cars. "</b>
+        "New shift can take a sheet of real cars, and Hand over gives the board as such a sheet."
+      </li>
     </ul>
     <h3>"Keys"</h3>
     <p>"Each lane has its own letter, as lane A does here."</p>

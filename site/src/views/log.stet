@@ -1,4 +1,5 @@
 // Every release of the shift, in a table that can be sorted and filtered.
+import csv
 import fields
 import extra/data_table { DataTable, column }
 import ../rules/lanes { letter }
@@ -20,15 +21,27 @@ fn row(release: Release) -> Row {
   }
 }
 
+live columns = [
+  column("takt", "Takt"),
+  column("car", "Car"),
+  column("lane", "Lane", filter: true),
+  column("options", "Options"),
+  column("breached", "Limits breached", cell_class: "danger"),
+  column("late", "Takts late", numeric: true),
+]
+
+// The releases so far, in order, for a spreadsheet.
+pub fn as_text() -> Text {
+  var writer = csv.Writer.for_people(',', line_ending: :lf)
+  writer.write_row(@columns.map(it => copy it.label))
+  for it in session.shift.releases.map(row) {
+    writer.write_row(["{it.takt}", "{it.car}", it.lane, it.options, it.breached, "{it.late}"])
+  }
+
+  writer.take_text()
+}
+
 pub view Log() {
-  live columns = [
-    column("takt", "Takt"),
-    column("car", "Car"),
-    column("lane", "Lane", filter: true),
-    column("options", "Options"),
-    column("breached", "Limits breached", cell_class: "danger"),
-    column("late", "Takts late", numeric: true),
-  ]
   live table = data_table.table(session.shift.releases.map(row), it => "{it.car}", @columns)
 
   <section class="panel log" aria-labelledby="log">

@@ -2,6 +2,7 @@
 import widgets/dialog
 import ../commands
 import ../rules/cars { Option }
+import ../rules/handing_over
 import ../rules/records { Fault }
 import ../rules/setup { BookNumber, Roster, Setup, largest_side, last_book, smallest_side }
 import ../rules/sheet { most_cars }
@@ -15,7 +16,12 @@ pub view NewShift() {
   var draft = Setup { ..session.setup, sheet: none }
   var book: BookNumber? = session.setup.next_book()
   var is_own = session.setup.sheet is not none
-  var text = ""
+  var text = if session.setup.sheet is not none and session.shift.is_over() {
+    handing_over.text(session.shift)
+  } else {
+    ""
+  }
+
   var faults = List<Fault>()
 
   fn chosen() -> Setup? {

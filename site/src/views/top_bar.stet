@@ -45,6 +45,7 @@ pub view TopBar() {
         icon={icons.circle_question_mark}
         on.click={commands.run(:open(:help))}
       />
+      <button on.click={commands.run(:open(:hand_over))}>"Hand over"</button>
       <button on.click={commands.run(:open(:new_shift))}>"New shift"</button>
     </div>
   </header>
