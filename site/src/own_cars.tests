@@ -1,7 +1,7 @@
 // Working a shift from a sheet. The first sheet and its answers come from the ticket's cases.
 import test_tabs { BrowserTab, css, wait }
 import ./desk { lane, open_shift, release }
-import ./rules/samples { first_sheet, until_stuck, with_sheet }
+import ./rules/samples { first_sheet, long_sheet, until_stuck, with_sheet }
 
 with test_tabs
 
@@ -74,4 +74,13 @@ test "the report's comparisons end an open hold when the controller lifted it" {
 
   tab.click("Work it again")
   expect lane(tab, "B") == "621 622" and tab.is_disabled("Release from lane B")
+}
+
+test "a shift of 600 cars can be worked, undone and reloaded" {
+  set_time_limit(180s)
+  tab = open_shift(with_sheet(long_sheet(600), lanes: 5, places: 4))
+  expect tab.is_visible("600 at the gate, 0 still in paint")
+  for key in ["a", "shift+a", "b", "shift+b", "ctrl+z"] { tab.press(key) }
+  tab.reload()
+  expect score(tab) == ["2", "1 of 600", "0", "0"] and lane(tab, "B") == "2"
 }

@@ -48,11 +48,7 @@ pub fn advise(shift: Shift) -> Advice {
 pub fn take_turn(edit shift: Shift) -> ignorable Bool {
   if shift.needs_lift() { return false }
 
-  next: Move? = if shift.must_wait() {
-    :wait
-  } else {
-    copy best_plan(outlook.known(shift)).moves.first()
-  }
+  next: Move? = if shift.must_wait() { :wait } else { copy best_plan(shift).moves.first() }
 
   make(next else return false, edit shift)
   true
@@ -60,7 +56,7 @@ pub fn take_turn(edit shift: Shift) -> ignorable Bool {
 
 // A beam search. In each takt it parks all that it should, and then releases or waits.
 fn best_plan(shift: Shift) -> Plan {
-  var beam: List<Plan> = [Plan { shift }]
+  var beam: List<Plan> = [Plan { shift: outlook.nearby(shift) }]
   for _ in 0..takts_ahead {
     while beam.any(plan => not parks(plan.shift).is_empty()) {
       beam = extend(beam, shift.takt, parks)

@@ -1,7 +1,8 @@
 import ./cars { Car }
+import ./opening
 import ./orders
 import ./rerun
-import ./samples { board, held, numbers, random_board }
+import ./samples { board, held, long_sheet, numbers, random_board, with_sheet }
 import ./score
 import ./setup { Setup }
 import ./shift { Handover }
@@ -41,7 +42,9 @@ test "it knows nothing of shortages that haven't been announced" (seed: Int) {
     holds: shift.holds + [held(11, from: 2), held(21, from: 3)],
   }
 
-  expect advise(Shift(troubled)) == advise(shift)
+  // It does know that the shift isn't over while a car is still in paint.
+  expect advise(Shift(troubled))
+    == if shift.is_over() { Advice { next: :wait } } else { advise(shift) }
 }
 
 test "following the advice finishes any shift, with no breach that another lane would have avoided" (
@@ -107,4 +110,12 @@ test "it keeps the cars on open holds in one lane, and has no move once they're 
   while take_turn(edit shift) {}
   expect numbers(shift.line) == [92] and numbers(shift.lanes[1].cars()) == [21, 91]
   expect advise(shift) == Advice {}
+}
+
+test "following the advice sends 600 cars with no breach, and no takt standing still" {
+  set_time_limit(300s)
+  var shift = opening.begin_shift(with_sheet(long_sheet(600), lanes: 5, places: 4))
+  while take_turn(edit shift) {}
+  found = score.of(shift)
+  expect (found.sent, found.breaches, found.idle_takts) == (600, 0, 0)
 }

@@ -13,6 +13,10 @@ const per_stranded_car = 2000
 // For each takt by which a car is more urgent than one that's ahead of it in its lane.
 const per_takt_out_of_order = 8
 
+// A sheet's cars can be due thousands of takts apart, which mustn't outweigh a breach. No two
+// made-up cars are this far apart.
+const widest_gap = 48
+
 // For the square of the room on the line that each option's waiting cars will need.
 const per_room_squared = 3
 
@@ -48,7 +52,7 @@ fn trouble_in(lane: Lane, shift: Shift) -> Int {
     if hold?.is_open() == true { is_blocked = true } else if is_blocked { total += per_stranded_car }
     latest_due = max(latest_due, car.due)
     total += car.lateness(earliest) * per_late_takt
-    total += (max(latest_due, earliest) - car.due) * per_takt_out_of_order
+    total += (max(min(latest_due, car.due + widest_gap), earliest) - car.due) * per_takt_out_of_order
     earliest += 1
   }
 

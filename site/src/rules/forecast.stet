@@ -1,5 +1,5 @@
 // Finds the breaches that no choice of moves can avoid.
-import ./cars { Car }
+import ./cars { Car, Option }
 import ./holds { is_held }
 import ./outlook
 import ./shift { Shift }
@@ -31,29 +31,51 @@ pub fn is_breach_unavoidable(shift: Shift) -> Bool {
 
   // The arriving cars might all be parked behind held ones, so that the line waits for a better
   // car.
-  seen = outlook.known(shift)
-  is_all_known = seen.coming.size == shift.coming.size
+  is_all_known = outlook.known(shift).coming.size == shift.coming.size
   var search = Search {
     last_known_takt: if is_all_known { none } else { shift.takt + outlook.notice_takts },
   }
 
-  not search.might_wait_it_out(seen) and search.has_met_breach
+  not search.might_wait_it_out(outlook.nearby(shift)) and search.has_met_breach
 }
 
 // There's no saying what could leave after `last_known_takt`. If open holds keep every car back,
 // there's neither a way out nor a breach.
-type Search { last_known_takt: Int?, has_met_breach: Bool = false }
+type Search { last_known_takt: Int?, has_met_breach: Bool = false, tried: Set<Position> = Set() }
+
+// While every front car is held, this is all that matters of how the cars so far were parked. The
+// wait ends when the first front is free, and `is_clean` says if one of those is within the limits.
+data Position { cars_coming: Size, empty_lanes: Size, first_free: Int?, is_clean: Bool }
+
+fn position(shift: Shift) -> Position {
+  fronts = shift.lanes.filter_map(lane => copy lane.front())
+  first_free = fronts.filter_map(car => shift.hold_on(car)?.until).min()
+  is_clean =
+    fronts.any(car => shift.hold_on(car)?.until == first_free and shift.breaches(car).is_empty())
+  Position {
+    cars_coming: shift.coming.size,
+    empty_lanes: shift.lanes.size - fronts.size,
+    first_free,
+    is_clean,
+  }
+}
+
+// The takt in which a line that stands still can next move a car.
+fn end_of_wait(shift: Shift) -> Int? {
+  has_room = shift.lanes.any(lane => lane.free_places() > 0)
+  arrival = if has_room { shift.coming.first()?.ready } else { none }
+  [arrival, position(shift).first_free].filter_map(takt => takt).min()
+}
 
 // Whether parking and waiting might lead to a way out.
 fn Search.might_wait_it_out(edit self, take shift: Shift) -> Bool {
-  while shift.must_wait() {
+  if shift.must_wait() {
     // A car that hasn't been announced would need an empty lane to get past the open holds.
-    if shift.needs_lift() {
-      return @last_known_takt is not none and shift.lanes.any(lane => lane.is_empty())
-    }
+    takt = end_of_wait(shift)
+      else return @last_known_takt is not none and shift.lanes.any(lane => lane.is_empty())
 
-    if shift.takt == @last_known_takt { return true }
-    shift.wait() catch _ { panic("the line can always wait when it must") }
+    if @last_known_takt is some(last) and takt > last { return true }
+    shift = outlook.later(shift, takt)
   }
 
   if shift.is_over() or way_out.exists(shift) { return true }
@@ -61,6 +83,10 @@ fn Search.might_wait_it_out(edit self, take shift: Shift) -> Bool {
     @has_met_breach = true
     return false
   }
+
+  here = position(shift)
+  if @tried.has(here) { return false }
+  @tried.add(here)
 
   // Until a car leaves, it only matters whether the arriving one gets a front or goes behind one.
   at_front = shift.lanes.find_where(lane => lane.is_empty())
@@ -81,7 +107,7 @@ pub fn cars_until_breach(shift: Shift) -> Int? {
 
   if is_breach_unavoidable(shift) { return 1 }
 
-  seen = outlook.known(shift)
+  seen = outlook.nearby(shift)
   for count in 2..=horizon {
     var trial = Trial { line: seen.line, taken: List.filled(seen.lanes.size, 0), takt: seen.takt }
     if not trial.might_stay_clean(seen, count) { return count }
@@ -117,8 +143,17 @@ fn Trial.might_stay_clean(edit self, shift: Shift, count: Int) -> Bool {
   // The line may stand still here, and there's no saying what could leave after that.
   if not can_go { return true }
 
-  has_empty_lane
-    and shift.coming.any(car => @is_on_hand(shift, car) and @might_follow(shift, car, count))
+  if not has_empty_lane { return false }
+
+  // Of the cars on hand that have the same options, one stands for the rest.
+  var tried = Set<List<Option>>()
+  for car in shift.coming {
+    if tried.has(car.options) or not @is_on_hand(shift, car) { continue }
+    if @might_follow(shift, car, count) { return true }
+    tried.add(car.options)
+  }
+
+  false
 }
 
 fn Trial.is_on_hand(self, shift: Shift, car: Car) -> Bool {

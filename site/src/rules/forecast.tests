@@ -1,3 +1,4 @@
+import random
 import ./moves { Move }
 import ./samples { board, cars, held, random_board, varied_board }
 import ./shift { Handover }
@@ -64,6 +65,28 @@ test "the search through waits stays small in the largest buffer, with a whole s
   coming = cars("s ".repeat(48), first: 91)
   handover = Handover { limits: samples.limits, places: 6, lanes, coming, line: cars("s"), holds }
   expect is_breach_unavoidable(Shift(handover))
+}
+
+test "it stays small with 600 cars at the gate that are all held for thousands of takts" {
+  lanes: List<List<Car>> = List.filled(6, List<Car>())
+  holds = List.filled_by(600, at => held(91 + at, until: 9999 - at))
+  coming = cars("s ".repeat(600), first: 91)
+  handover = Handover { limits: samples.limits, places: 6, lanes, coming, line: cars("s"), holds }
+  expect is_breach_unavoidable(Shift(handover))
+
+  // Each car is free before those ahead of it, so a plain one goes first if it can get to a front.
+  for (at, is_reached) in [(31, false), (30, true)] {
+    var mixed = copy coming
+    mixed[at].options = []
+    expect is_breach_unavoidable(Shift(Handover { ..handover, coming: mixed })) == not is_reached
+  }
+}
+
+test "a breach is seen four cars ahead with 600 cars at the gate" {
+  limits = Limits { ..samples.limits, hybrid: Limit { most: 3, run: 8 } }
+  coming = cars("h hs ht hl ".repeat(150), first: 91)
+  lanes: List<List<Car>> = [cars("h h h h", first: 11), []]
+  expect cars_until_breach(Shift(Handover { limits, places: 6, lanes, coming })) == 4
 }
 
 test "the forecast counts back over the longest run" {
@@ -210,4 +233,38 @@ test "with open holds, a forecast is just what trying every move but a lift find
   }
 
   expect seen.size == 3 and seen.all((_, count) => count >= 50)
+}
+
+test "with nearly every car held, the search through waits finds just what trying every move does" {
+  set_time_limit(120s)
+  var seen = Map<Text, Int>()
+  for seed in 0..1500 {
+    var rng = random.new(seed), shift = without_later_holds(varied_board(seed))
+    if shift.coming.any(car => car.ready > 7) { continue }
+    for car in shift.lanes.flat_map(lane => lane.cars()) + shift.coming {
+      if rng.chance(0.3) {
+        shift.hold_open(car.number)
+      } else {
+        shift.hold(car.number, rng.below(9))
+      }
+    }
+
+    can_leave = can_any_leave(shift, 11)
+    is_unavoidable = is_breach_unavoidable(shift)
+    expect is_unavoidable == (can_leave and not can_stay_clean(shift, 1))
+    if not shift.has_car_to_release() { seen.get_or_insert("{can_leave} {is_unavoidable}", 0) += 1 }
+  }
+
+  expect seen.size == 3 and seen.all((_, count) => count >= 20)
+}
+
+test "a car that hasn't been announced is a way past open holds only if a lane is empty" {
+  holds = [held(11, until: none)]
+  coming: List<Car> = [samples.car(91, "s"), Car { ..samples.car(92), ready: 50 }]
+  for places in [1, 2] {
+    lanes: List<List<Car>> = [cars("-", first: 11), []]
+    shift =
+      Shift(Handover { limits: samples.limits, places, lanes, coming, line: cars("s"), holds })
+    expect is_breach_unavoidable(shift) == (places == 1)
+  }
 }

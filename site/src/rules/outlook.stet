@@ -6,6 +6,10 @@ import ./spacing { longest_run }
 // The paint shop announces its cars this many takts ahead.
 pub const notice_takts = 6
 
+// A plan or a forecast can't reach more coming cars than the largest buffer has places, and one for
+// each takt that it looks ahead. This covers those, and every car of a made-up shift.
+const cars_in_view = 48
+
 // The shift without the cars and shortages that haven't been announced, so that advice can't cheat.
 // It also drops the history that no limit reaches back to, which makes it quick to copy.
 pub fn known(shift: Shift) -> Shift {
@@ -28,4 +32,28 @@ pub fn known(shift: Shift) -> Shift {
     holds: shift.holds.filter(hold => hold.covers(hold.number, shift.takt)),
     takt: shift.takt,
   })
+}
+
+// What's known, without the far end of a long queue, so that a search is as quick with 600 cars.
+pub fn nearby(shift: Shift) -> Shift {
+  var view = as_it_stands(known(shift))
+  view.coming.truncate(cars_in_view)
+  numbers = Set.of((view.lanes.flat_map(cars => cars) + view.coming).map(car => car.number))
+  view.holds.retain(hold => numbers.has(hold.number))
+  Shift(view)
+}
+
+// The same cars and holds in a later takt, if the line stands still until then.
+pub fn later(take shift: Shift, takt: Int) -> Shift { Shift(Handover { ..as_it_stands(shift), takt }) }
+
+fn as_it_stands(shift: Shift) -> Handover {
+  Handover {
+    limits: shift.limits,
+    places: shift.lanes.first()?.places else 1,
+    lanes: shift.lanes.map(lane => lane.cars()),
+    coming: shift.coming,
+    line: shift.line,
+    holds: shift.holds,
+    takt: shift.takt,
+  }
 }

@@ -34,6 +34,13 @@ header p {
   transition: left 0.45s ease, opacity 0.45s;
 }
 
+/* With hundreds at the gate, moving and painting those that are out of sight would slow each move. */
+.queue > li:nth-child(n + 15) {
+  content-visibility: auto;
+  overflow-clip-margin: 8px;
+  transition: none;
+}
+
 .wet { opacity: 0.55 }
 
 .hint {
