@@ -2,6 +2,7 @@ import test_tabs { BrowserTab, becomes_true, css, open_blank_tab, open_tab }
 import ./desk { lane, open_shift, release }
 import ./rules/moves { Move }
 import ./rules/orders
+import ./rules/samples { first_sheet, with_sheet }
 import ./rules/setup { Setup }
 import ./rules/spacing { Limit, Limits }
 
@@ -126,4 +127,32 @@ test "every part of the board that can scroll is a stop for the Tab key" {
   tab = open_shift(Setup {}, [:lift_hold(108)])
   tab.resize(1560, 1000)
   expect [".queue", ".scroller", ".attention"].filter(part => not tab_to(tab, part)) == []
+}
+
+test "the longest numbers and parts that a sheet can have stay in their places" {
+  sent = List.filled_by(12, at => "{999_900 + at},sent,sunroof\n").join("")
+  rows = "888881,A,,-9999,open,{"W".repeat(30)}\n888882,B,sunroof,1"
+  setup = with_sheet("car,place,options,due,held,part\n{sent}{rows}", lanes: 6)
+  tab = open_shift(Setup { ..setup, limits: tightest })
+  for width in [360, 1120] {
+    tab.resize(width, 800)
+    for part in ["html", "#lane-A .signal", ".blockage", ".latest"] {
+      expect not tab.overflows_horizontally(css(part))
+    }
+
+    release(tab, "B")
+    expect not tab.overflows_horizontally(css("dialog"))
+    tab.press("escape")
+  }
+}
+
+test "in a short window, the form opens at its top after our own cars, and a refusal is in sight" {
+  tab = open_shift(with_sheet(first_sheet))
+  tab.resize(568, 320)
+  tab.click("New shift")
+  expect tab.bounding_box(css("dialog h2")).y >= tab.bounding_box(css("dialog")).y
+  for _ in 0..2 {
+    tab.click("Start shift")
+    expect 0.0 < tab.bounding_box(css(".faults")).y and bottom(tab, ".faults") < 320.0
+  }
 }

@@ -57,6 +57,9 @@ h2 { height: var(--head) }
   min-width: 0;
 }
 
+/* A sheet's numbers can have six digits. */
+.belt > .long { --car-column: 44px }
+
 .head {
   display: grid;
   grid-template-columns: calc(var(--car-column, 44px) - 4px);

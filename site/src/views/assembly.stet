@@ -25,6 +25,7 @@ pub view Assembly() {
           <li
             class={if at < @line.size { "sent" } else { "planned" }}
             class.inherited={at < session.shift.inherited}
+            class.long={car.number > 9999}
             class.latest={at == @line.size - 1}
           >
             <Column car={car} crowded={@crowded.get(at) else []} foreseen={@crowded_by_plan[at]}/>

@@ -40,8 +40,9 @@ li {
 
 .station { --tone: var(--breach); --badge: 18px }
 .overdue { --tone: var(--late) }
-.blockage { --tone: var(--held); padding-block: 8px }
+.blockage { --tone: var(--held); padding-block: 8px; overflow-wrap: anywhere }
 
+.blockage p { white-space: pre-wrap }
 .overdue span { color: var(--faint) }
 .trapped { color: var(--held) }
 .link { font-size: 12px }

@@ -45,3 +45,7 @@ li > span {
 
 .needs { opacity: 1 }
 li:last-child { border-color: var(--breach) }
+
+/* A sheet's numbers can have six digits. */
+ol:has(.long) { flex-wrap: wrap }
+li.long { flex-basis: 52px }

@@ -92,7 +92,7 @@ view CrowdedRun(car: Car, option: Option) {
     </figcaption>
     <ol class="bare">
       for it in @run {
-        <li class.needs={it.has(option)}>
+        <li class.needs={it.has(option)} class.long={it.number > 9999}>
           <CarArt car={it}/>
           <span>
             "{it.number}" if it.has(option) { <OptionBadge option={option}/> }

@@ -32,6 +32,7 @@ pub view NewShift() {
   fn start() {
     setup = chosen() catch faulty {
       @faults = faulty.faults
+      Window.focus("faults")
       return
     }
 

@@ -63,5 +63,4 @@ header p {
   header { flex-wrap: wrap; gap: 0 12px }
   .hint { display: none }
   .queue { --car-length: 76px; --badge: 17px }
-  .queue > li { left: calc(var(--place) * 100px); width: 96px }
 }

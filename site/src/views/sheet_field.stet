@@ -44,7 +44,7 @@ pub view SheetField(edit text: Text, edit faults: List<Fault>) {
       <p id="way-out-of-sheet">"Tab types a tab here. To move on, press Escape and then Tab."</p>
     </div>
     if not @faults.is_empty() {
-      <ul class="bare faults" role="alert" aria-label="Faults" tabindex="0" autofocus>
+      <ul id="faults" class="bare faults" role="alert" aria-label="Faults" tabindex="0">
         for at, fault in @faults key at {
           <li>if fault.line is some(line) { <b>"Line {line}: "</b> } {fault.reason}</li>
         }

@@ -36,6 +36,17 @@ small {
 b { color: var(--lamp) }
 small { color: var(--faint); font-size: 12px; line-height: 17px }
 
+/* A sheet can name a part at some length. The list of held cars has it in full. */
+.held { grid-template-columns: minmax(0, auto) }
+
+.held small {
+  display: -webkit-box;
+  overflow: hidden;
+  overflow-wrap: anywhere;
+  -webkit-box-orient: vertical;
+  -webkit-line-clamp: 2;
+}
+
 @media (max-width: 760px) {
   .signal {
     --badge: 13px;

@@ -29,5 +29,5 @@ dd small { color: var(--faint); font-size: 12px; font-weight: 400; line-height: 
   img { display: none }
   h1 { font-size: 15px }
   dl { order: 1; justify-content: space-around; width: 100% }
-  .tools { gap: 0; margin-left: auto }
+  .tools { gap: 2px; margin-left: auto }
 }
