@@ -1,12 +1,12 @@
 // Works shifts at random on the page, and compares what it shows with a plain model of the brief.
 // The model takes its opening board from the rules, and shares nothing else with them.
-import random
+import random { Rng }
 import test_tabs { BrowserTab, css }
 import ./desk { open_shift }
 import ./rules/cars { Car, Option }
 import ./rules/holds { Hold }
-import ./rules/orders
-import ./rules/samples { random_limit }
+import ./rules/opening
+import ./rules/samples { first_sheet, random_limit, with_sheet }
 import ./rules/setup { Setup }
 import ./rules/spacing { Limit, Limits }
 
@@ -33,7 +33,7 @@ type Model {
 }
 
 fn Model.new(setup: Setup) -> Model {
-  shift = orders.begin_shift(setup)
+  shift = opening.begin_shift(setup)
   Limits { sunroof, tow_bar, hybrid, leather } = setup.limits
   Model {
     limits: [(:sunroof, sunroof), (:tow_bar, tow_bar), (:hybrid, hybrid), (:leather, leather)],
@@ -47,6 +47,13 @@ fn Model.new(setup: Setup) -> Model {
 
 fn Model.is_held(self, car: Car) -> Bool {
   @holds.any(hold => hold.number == car.number and hold.from <= @takt < (hold.until else 999_999))
+}
+
+// Whether nothing could move even long after every car has come, and every other hold has ended.
+fn Model.needs_lift(self) -> Bool {
+  later = Model { ..self, takt: 99_999 }
+  @lanes.any(lane => not lane.is_empty())
+    and every lane in 0..@lanes.size { not later.can_park(lane) and not later.can_release(lane) }
 }
 
 fn Model.can_park(self, lane: Size) -> Bool {
@@ -145,6 +152,9 @@ fn Model.hold_or_lift(edit self, tab: BrowserTab, car: Car) {
     tab.click("The parts have come")
     takt = @takt
     @holds.retain(hold => hold.number != car.number or hold.from > takt)
+  } else if car.number % 2 == 0 {
+    tab.click("Hold it until it's lifted")
+    @holds.push(Hold { number: car.number, part: "parts", from: @takt, until: none })
   } else {
     tab.click("Hold it for 6 takts")
     @holds.push(Hold { number: car.number, part: "parts", from: @takt, until: @takt + 6 })
@@ -183,8 +193,43 @@ fn Model.expect_shown(self, tab: BrowserTab) {
 
   expect tab.texts(css("#overloaded b")) == overloaded.map(((option, _)) => copy option.label)
 
+  expect tab.is_visible("A hold has to be lifted.") == @needs_lift()
+
   score = tab.texts(css("header dd"))
   expect (score[0], score[2]) == ("{@takt}", "{@breaches}")
+}
+
+fn Model.step(
+  edit self,
+  tab: BrowserTab,
+  edit rng: Rng,
+  edit verdicts: Set<Text>,
+  changes_holds: Bool = true,
+) {
+  lane = rng.below(@lanes.size)
+  match rng.below(10) {
+    0..=2 => @park(tab, lane)
+    3..=7 => if @release(tab, lane, rng.chance(0.7)) is some(said) { verdicts.add(said) }
+    8 if changes_holds => if rng.choice(@lanes[lane]) is some(car) { @hold_or_lift(tab, copy car) }
+    else => @wait(tab)
+  }
+
+  expect not tab.is_visible(css("dialog"))
+  @expect_shown(tab)
+}
+
+test "the page agrees with the model on a sheet's cars, until a hold has to be lifted and beyond" {
+  set_time_limit(180s)
+  setup = with_sheet(first_sheet)
+  var model = Model(setup), rng = random.new(1), verdicts = Set<Text>(), was_stuck = false
+  tab = open_shift(setup)
+  for _ in 0..70 {
+    model.step(tab, edit rng, edit verdicts, changes_holds: was_stuck)
+    was_stuck = was_stuck or model.needs_lift()
+    if model.line.size == 9 { break }
+  }
+
+  expect was_stuck
 }
 
 test "the page agrees with a plain model, and shows every breach before its release" {
@@ -205,18 +250,7 @@ test "the page agrees with a plain model, and shows every breach before its rele
 
     // The adviser's search would take most of the time.
     if tab.is_checked("Show advice") { tab.click("Show advice") }
-    for _ in 0..70 {
-      lane = rng.below(lanes)
-      match rng.below(10) {
-        0..=2 => model.park(tab, lane)
-        3..=7 => if model.release(tab, lane, rng.chance(0.7)) is some(said) { verdicts.add(said) }
-        8 => if rng.choice(model.lanes[lane]) is some(car) { model.hold_or_lift(tab, copy car) }
-        else => model.wait(tab)
-      }
-
-      expect not tab.is_visible(css("dialog"))
-      model.expect_shown(tab)
-    }
+    for _ in 0..70 { model.step(tab, edit rng, edit verdicts) }
 
     most_at_once = max(most_at_once, model.most_breaches_at_once)
     put_off += model.breaches_put_off

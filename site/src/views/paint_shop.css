@@ -35,7 +35,7 @@ header p {
 }
 
 /* With hundreds at the gate, moving and painting those that are out of sight would slow each move. */
-.queue > li:nth-child(n + 15) {
+.queue > li:nth-child(n + 49) {
   content-visibility: auto;
   overflow-clip-margin: 8px;
   transition: none;
