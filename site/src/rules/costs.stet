@@ -49,10 +49,16 @@ fn trouble_in(lane: Lane, shift: Shift) -> Int {
   for car in lane.cars() {
     hold = shift.hold_on(car)
     if hold?.until is some(end) { earliest = max(earliest, end) }
-    if hold?.is_open() == true { is_blocked = true } else if is_blocked { total += per_stranded_car }
+    if hold?.is_open() == true {
+      is_blocked = true
+    } else if is_blocked {
+      total += per_stranded_car
+    }
+
     latest_due = max(latest_due, car.due)
     total += car.lateness(earliest) * per_late_takt
-    total += (max(min(latest_due, car.due + widest_gap), earliest) - car.due) * per_takt_out_of_order
+    total += (max(min(latest_due, car.due + widest_gap), earliest) - car.due)
+      * per_takt_out_of_order
     earliest += 1
   }
 

@@ -1,23 +1,64 @@
 // The board as a sheet, from which the next controller can begin.
 import csv
-import ./cars { Car }
+import ./cars { Car, Option }
+import ./holds { is_held }
 import ./lanes { letter }
 import ./records { Column }
-import ./sheet { Lack, Place, Row, last_takt }
+import ./sheet { Lack, Place, Row, has_hold, last_takt, listed_in }
 import ./shift { Shift }
 import ./spacing { longest_run }
 
+part handing_over_proof
+
 pub fn rows(shift: Shift) -> List<Row> {
-  var found = latest(shift).map(car => Row { car: Car { ..car, ready: 0, due: 0 }, place: :sent })
-  for at, lane in shift.lanes { found += lane.cars().map(car => row(shift, car, :lane(at))) }
-  found + shift.coming.map(car => row(shift, car, :paint))
+  claim lists(result, :sent, latest(shift), shift) and lists(result, :paint, shift.coming, shift)
+  claim every at, lane in shift.lanes { lists(result, :lane(at), lane.cars(), shift) }
+  claim every number: Int, takt: Int {
+    takt < 1
+      or has_hold(result, number, takt)
+        == (is_waiting(shift, number) and stays_held(shift, number, takt))
+  }
+
+  var found = rows_at(shift, latest(shift), :sent)
+  for at, lane in shift.lanes {
+    invariant has_first_lanes(found, at, shift)
+
+    more = rows_at(shift, lane.cars(), :lane(at))
+    proof joining_adds_up(found, more)
+    found = found + more
+  }
+
+  more = rows_at(shift, shift.coming, :paint)
+  proof joining_adds_up(found, more)
+  found + more
 }
 
 // No limit reaches further back than these cars.
 fn latest(shift: Shift) -> [Car] { shift.line[max(shift.line.size - longest_run, 0)..] }
 
+fn rows_at(shift: Shift, cars: [Car], place: Place) -> List<Row> {
+  claim lists(result, place, cars, shift)
+  claim every other: Place { other == place or listed_in(result, other).is_empty() }
+  claim every number: Int, takt: Int {
+    takt < 1
+      or has_hold(result, number, takt)
+        == (place != :sent and has_car(cars, number) and stays_held(shift, number, takt))
+  }
+
+  cars.map(car => row(shift, car, place))
+}
+
 // Takts are renumbered so that the present one is 1.
 fn row(shift: Shift, car: Car, place: Place) -> Row {
+  claim result.place == place and is_same_car(car, result.car, place, shift)
+  claim every number: Int, takt: Int {
+    takt < 1
+      or result.holds(number, takt)
+        == (place != :sent and number == car.number and stays_held(shift, number, takt))
+  }
+
+  if place == :sent { return Row { car: Car { ..car, ready: 0, due: 0 }, place } }
+
   gone_by = shift.takt - 1
   ready = if place == :paint { max(car.ready - gone_by, 1) } else { 0 }
   due = max(car.due - gone_by, -last_takt)

@@ -10,7 +10,7 @@ import ./setup { Roster, Setup }
 import ./sheet_reader
 import ./stations
 
-fn taken_over(shift: Shift, setup: Setup) -> Shift {
+fn by_text(shift: Shift, setup: Setup) -> Shift {
   sheet = sheet_reader.read(text(shift), setup.lanes, setup.places)
   opening.begin_shift(Setup { ..setup, sheet })
 }
@@ -45,7 +45,7 @@ test "the fullest sheet can be handed over at any point" {
   setup = with_sheet(long_sheet(600))
   var shift = opening.begin_shift(setup)
   for sent in 0..12 {
-    expect rows(taken_over(shift, setup)).size == 600 - sent + min(sent, 8)
+    expect rows(by_text(shift, setup)).size == 600 - sent + min(sent, 8)
     shift.park(0)
     shift.release(0, [])
   }
@@ -61,7 +61,7 @@ test "any part that can be read is handed over as it was written" (pieces: List<
   )
   shift = opening.begin_shift(setup)
   expect shift.holds[0].part == if part.is_blank() { "parts" } else { part.trim() }
-  expect rows(taken_over(shift, setup)) == rows(shift) and rows(shift).size == 2
+  expect rows(by_text(shift, setup)) == rows(shift) and rows(shift).size == 2
 }
 
 // All that the board shows or warns of, with each takt counted from the present one.
@@ -108,7 +108,7 @@ test "a handover gives the same board and the same advice, at any point of a shi
   for step in 0..120 {
     if shift.is_over() { break }
 
-    next = taken_over(shift, setup)
+    next = by_text(shift, setup)
     expect board(next) == board(shift)
     if step % 40 == 39 {
       expect adviser.advise(next).next == adviser.advise(shift).next

@@ -27,6 +27,13 @@ pub fn is_held(holds: [Hold], number: Int, takt: Int) -> Bool {
 // The hold that keeps this car back for longest, of those that are in force.
 pub fn longest(holds: [Hold], number: Int, takt: Int) -> Hold? {
   claim (result is not none) == is_held(holds, number, takt)
+  claim if result is some(found) {
+    holds.has(found) and found.covers(number, takt) and every hold in holds {
+      if hold.covers(number, takt) and found.until is some(end) {
+        hold.until is some(other) and other <= end
+      }
+    }
+  }
 
   holds.filter(hold => hold.covers(number, takt)).max_by(hold => hold.ending())
 }

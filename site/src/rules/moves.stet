@@ -1,6 +1,6 @@
 // A controller's moves as values, so that they can be planned, saved and played back.
 import json { Json }
-import ./cars { Option }
+import ./cars { Car, Option }
 import ./holds { is_held }
 import ./opening
 import ./setup { Setup }
@@ -73,6 +73,25 @@ pub fn Move.make(self, edit shift: Shift) {
     :hold_open(number) => shift.hold_open(number)
     :lift_hold(number) => shift.lift_hold(number)
   }
+}
+
+// The page never calls this. It makes real moves, which a claim can't, and is proved to return true
+// on every board: whatever else is done, a car on an open hold leaves only after a lift.
+pub fn stays_until_lifted(take shift: Shift, car: Car, moves: [Move]) -> Bool {
+  claim result
+
+  if not shift.has_open_hold(car) { return true }
+  (start, sent_before) = (shift.takt, shift.releases.size)
+  for move in moves {
+    invariant every takt: Int { takt < start or is_held(shift.holds, car.number, takt) }
+    invariant shift.takt >= start and shift.releases.size >= sent_before
+    invariant every it in shift.releases[sent_before..] { it.takt >= start }
+
+    if move == :lift_hold(car.number) { break }
+    move.make(edit shift) catch _ { continue }
+  }
+
+  shift.releases[sent_before..].all(it => it.car.number != car.number)
 }
 
 // This is all that's saved of a shift. The board is rebuilt by making the moves again, so even

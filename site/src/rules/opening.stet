@@ -5,6 +5,13 @@ import ./sheet
 import ./shift { Shift }
 
 pub fn begin_shift(setup: Setup) -> Shift {
+  claim result.limits == setup.limits and result.lanes.size == setup.lanes
+  claim every lane in result.lanes { lane.places == setup.places }
+  claim result.releases.is_empty()
+  claim if setup.sheet is some(rows) {
+    result == sheet.begin_shift(rows, setup.lanes, setup.places, setup.limits)
+  }
+
   rows = setup.sheet else return orders.begin_shift(setup)
   sheet.begin_shift(rows, setup.lanes, setup.places, setup.limits)
 }

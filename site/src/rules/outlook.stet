@@ -44,7 +44,9 @@ pub fn nearby(shift: Shift) -> Shift {
 }
 
 // The same cars and holds in a later takt, if the line stands still until then.
-pub fn later(take shift: Shift, takt: Int) -> Shift { Shift(Handover { ..as_it_stands(shift), takt }) }
+pub fn later(take shift: Shift, takt: Int) -> Shift {
+  Shift(Handover { ..as_it_stands(shift), takt })
+}
 
 fn as_it_stands(shift: Shift) -> Handover {
   Handover {

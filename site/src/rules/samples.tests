@@ -148,7 +148,8 @@ pub const until_stuck: List<Move> = [
 
 // Paint cars with no options, which are all at the gate. Car n is due at n.
 pub fn long_sheet(count: Size) -> Text {
-  "car,place,options,due,ready\n" + List.filled_by(count, at => "{at + 1},paint,,{at + 1},1\n").join("")
+  "car,place,options,due,ready\n"
+    + List.filled_by(count, at => "{at + 1},paint,,{at + 1},1\n").join("")
 }
 
 pub fn with_sheet(text: Str, lanes: Size = 3, places: Size = 2) -> Setup {

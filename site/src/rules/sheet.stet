@@ -2,7 +2,7 @@
 import json { Json }
 import unicode
 import ./cars { Car }
-import ./holds { Hold }
+import ./holds { Hold, is_held }
 import ./shift { Handover, Shift }
 import ./spacing { Limits }
 
@@ -23,7 +23,13 @@ pub Place is Json
 pub Lack is Json
 pub Row is Json
 
+pub spec fn listed_in(rows: [Row], place: Place) -> [Car] {
+  rows.filter(row => row.place == place).map(row => row.car)
+}
+
 pub fn cars_in(rows: [Row], place: Place) -> List<Car> {
+  claim result == listed_in(rows, place)
+
   rows.filter(row => row.place == place).map(row => row.car)
 }
 
@@ -54,7 +60,18 @@ fn Row.is_in_range(self, lanes: Size) -> Bool {
 
 fn Lack.is_in_range(self) -> Bool {
   // The reader drops these characters, so a part that had them couldn't be handed over.
-  @part == unicode.trim(@part) and not (@part.has('\r') or @part.contains("\u{feff}")) and 1 <= @part.char_count() <= longest_part and not (@until is some(end) and not 2 <= end <= last_takt)
+  @part == unicode.trim(@part)
+    and not (@part.has('\r') or @part.contains("\u{feff}"))
+    and 1 <= @part.char_count() <= longest_part
+    and not (@until is some(end) and not 2 <= end <= last_takt)
+}
+
+pub spec fn Row.holds(self, number: Int, takt: Int) -> Bool {
+  @car.number == number and @lack is some(lack) and (if lack.until is some(end) { takt < end })
+}
+
+pub spec fn has_hold(rows: [Row], number: Int, takt: Int) -> Bool {
+  any row in rows { row.holds(number, takt) }
 }
 
 fn holds_of(rows: [Row]) -> List<Hold> {
@@ -67,6 +84,20 @@ fn holds_of(rows: [Row]) -> List<Hold> {
 pub fn begin_shift(rows: [Row], lanes: Size, places: Size, limits: Limits) -> Shift {
   require places > 0
   require every lane in 0..lanes { cars_in(rows, :lane(lane)).size <= places }
+
+  // Every row's car is in its place, in the order of the rows, and no other car is.
+  claim result.lanes.size == lanes and result.limits == limits and result.takt == 1
+  claim every at, lane in result.lanes {
+    lane.cars() == listed_in(rows, :lane(at)) and lane.places == places
+  }
+
+  claim result.coming == listed_in(rows, :paint)
+  claim result.line == listed_in(rows, :sent) and result.releases.is_empty()
+
+  // A car is held for just as long as its row says.
+  claim every number: Int, takt: Int {
+    is_held(result.holds, number, takt) == (takt >= 1 and has_hold(rows, number, takt))
+  }
 
   Shift(Handover {
     limits,

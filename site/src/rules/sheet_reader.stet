@@ -10,6 +10,16 @@ import ./sheet { Lack, Place, Row, last_number, last_takt, longest_part, most_ca
 pub data Faulty { faults: List<Fault> }
 
 pub fn read(text: Str, lanes: Size, places: Size) -> List<Row> {
+  // A sheet is taken whole or not at all: no record is left out, and no fault is passed over.
+  claim if succeeds {
+    any records.split(_, early) returned split { early.is_empty() and result.size == split.size }
+  }
+
+  claim if succeeds { Reader.report never called }
+  claim if succeeds {
+    result.size <= most_cars and any row in result { row.place != :sent }
+  }
+
   var faults = List<Fault>()
   found = records.split(text, edit faults)
   var reader = Reader { lanes, places, faults }

@@ -166,6 +166,27 @@ pub fn Shift.must_wait(self) -> Bool {
 pub fn Shift.needs_lift(self) -> Bool {
   claim if result { @must_wait() }
 
+  // The page never asks for a lift that waiting would do instead.
+  claim if result {
+    every lane in @lanes {
+      if lane.front() is some(car) {
+        every takt: Int { takt < @takt or is_held(@holds, car.number, takt) }
+      }
+    }
+  }
+
+  claim if result {
+    @coming.is_empty() or every lane in @lanes { lane.cars().size == lane.places }
+  }
+
+  // Nor does it leave the line waiting for ever. Some car has room to park in, or no open hold.
+  claim if @must_wait() and not result {
+    any lane in @lanes {
+      (not @coming.is_empty() and lane.cars().size < lane.places)
+        or (lane.front() is some(car) and not @has_open_hold(car))
+    }
+  }
+
   not @is_over()
     and @lanes.all(lane => not (lane.front() is some(car) and not @has_open_hold(car)))
     and (@coming.is_empty() or @lanes.all(lane => lane.free_places() == 0))

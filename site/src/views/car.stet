@@ -55,7 +55,9 @@ pub view WaitingCar(standing: Standing, takt: Int) {
   <span class="car" class.held={standing.hold is not none} class.trapped={standing.is_trapped}>
     <CarWithOptions car={standing.car}/>
     if standing.hold is some(hold) {
-      <span class="flag">if hold.until is some(end) { "Held {end - takt}" } else { "Held" }</span>
+      <span class="flag">
+        if hold.until is some(end) { "Held {end - takt}" } else { "Held" }
+      </span>
     } else if standing.is_trapped {
       <span class="flag">"Trapped"</span>
     }

@@ -36,7 +36,9 @@ pub view HandOver() {
         <Icon name={icons.download}/>"Download sheet"
       </button>
     </div>
-    <div class="rows"><code_view.Lines title="Handover sheet" text={@sheet} line_numbers={false}/></div>
+    <div class="rows">
+      <code_view.Lines title="Handover sheet" text={@sheet} line_numbers={false}/>
+    </div>
     <footer>
       <button type="button" on.click={download(log.as_text(), "releases.csv")}>
         <Icon name={icons.download}/>"Download releases"
@@ -46,4 +48,6 @@ pub view HandOver() {
   </dialog.Dialog>
 }
 
-fn download(text: Str, name: Str) { Files.download(Files.from_bytes(name, "text/csv", text.bytes)) }
+fn download(text: Str, name: Str) {
+  Files.download(Files.from_bytes(name, "text/csv", text.bytes))
+}

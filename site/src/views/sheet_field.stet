@@ -46,7 +46,9 @@ pub view SheetField(edit text: Text, edit faults: List<Fault>) {
     if not @faults.is_empty() {
       <ul id="faults" class="bare faults" role="alert" aria-label="Faults" tabindex="0">
         for at, fault in @faults key at {
-          <li>if fault.line is some(line) { <b>"Line {line}: "</b> } {fault.reason}</li>
+          <li>
+            if fault.line is some(line) { <b>"Line {line}: "</b> } {fault.reason}
+          </li>
         }
       </ul>
     }
