@@ -49,7 +49,6 @@ pub fn take_turn(edit shift: Shift) -> ignorable Bool {
   if shift.needs_lift() { return false }
 
   next: Move? = if shift.must_wait() { :wait } else { copy best_plan(shift).moves.first() }
-
   make(next else return false, edit shift)
   true
 }
