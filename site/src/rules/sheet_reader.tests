@@ -115,3 +115,36 @@ test "a second sheet carries on from the first" {
   expect read(first_sheet + second, 3, 2)[11].car.ready == 6
   expect faulty_lines(first_sheet + second + "4;803;C;\n5;501;paint;") == [15, 16]
 }
+
+test "a damaged sheet is refused, or else all of it fits the buffer" (edits: List<(u16, u8)>) {
+  marks = [
+    "",
+    ",",
+    ";",
+    "\t",
+    "\"",
+    "\n",
+    "\r",
+    " ",
+    "\u{a0}",
+    "0",
+    "9",
+    "-",
+    "A",
+    "open",
+    headings,
+  ]
+  var text: Text = first_sheet
+  for (at, mark) in edits[..min(edits.size, 3)] {
+    start = text.first_bytes(Int(at) % text.size)
+    rest = text.strip_prefix(start) else panic("that's how it starts")
+    text = "{start}{marks[Int(mark) % marks.size]}{rest.strip_prefix(rest.first_bytes(Int(mark) % 2)) else rest}"
+  }
+
+  rows = read(text, 3, 2) catch faulty {
+    expect faulty.faults.all(it => not it.reason.is_empty()) and not faulty.faults.is_empty()
+    return
+  }
+
+  expect sheet.fits(rows, 3, 2)
+}
