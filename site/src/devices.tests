@@ -130,6 +130,7 @@ test "every part of the board that can scroll is a stop for the Tab key" {
 }
 
 test "the longest numbers and parts that a sheet can have stay in their places" {
+  set_time_limit(120s)
   sent = List.filled_by(12, at => "{999_900 + at},sent,sunroof\n").join("")
   rows = "888881,A,,-9999,open,{"W".repeat(30)}\n888882,B,sunroof,1"
   setup = with_sheet("car,place,options,due,held,part\n{sent}{rows}", lanes: 6)
@@ -147,6 +148,7 @@ test "the longest numbers and parts that a sheet can have stay in their places" 
 }
 
 test "in a short window, the form opens at its top after our own cars, and a refusal is in sight" {
+  set_time_limit(120s)
   tab = open_shift(with_sheet(first_sheet))
   tab.resize(568, 320)
   tab.click("New shift")

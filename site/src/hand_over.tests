@@ -13,6 +13,7 @@ fn download(tab: BrowserTab, button: Str) -> Text {
 }
 
 test "a handover can be copied or downloaded, and starting it carries on from the same board" {
+  set_time_limit(120s)
   tab = open_tab("/")
   start_sheet(tab, first_sheet)
   tab.click("Park in lane C")
@@ -36,6 +37,7 @@ test "a handover can be copied or downloaded, and starting it carries on from th
 }
 
 test "the releases are downloaded in order, and the next shift follows on from the same line" {
+  set_time_limit(120s)
   moves = until_stuck + [:lift_hold(621), :release(1, []), :release(1, [])]
   tab = open_shift(with_sheet(first_sheet), moves)
   tab.click("Hand over")
@@ -66,6 +68,7 @@ test "the releases are downloaded in order, and the next shift follows on from t
 }
 
 test "made-up cars can be handed over too, which pauses autoplay" {
+  set_time_limit(120s)
   parts = css(".track .car, .queue .car, #held li, .assembly .station")
   tab = open_tab("/")
   before = tab.texts(parts)

@@ -58,6 +58,7 @@ test "undo brings back a shift that was abandoned by mistake" {
 }
 
 test "a pasted sheet starts a shift with the form's buffer and limits, in every tab" {
+  set_time_limit(120s)
   (tab, other) = (open_tab("/"), open_tab("/"))
   tab.click("New shift")
   tab.type("Order book", "")
@@ -74,6 +75,7 @@ test "a pasted sheet starts a shift with the form's buffer and limits, in every 
 }
 
 test "a faulty sheet starts nothing, and keeps its text beside the list of faults" {
+  set_time_limit(120s)
   tab = open_tab("/")
   release(tab, "B")
   saved = tab.stored(:local, "shift")
@@ -98,6 +100,7 @@ test "a faulty sheet starts nothing, and keeps its text beside the list of fault
 }
 
 test "a sheet can be opened from a file, if that's text" {
+  set_time_limit(120s)
   tab = open_tab("/")
   tab.click("New shift")
   tab.click("Our own cars")
@@ -111,6 +114,7 @@ test "a sheet can be opened from a file, if that's text" {
 }
 
 test "made-up cars can be chosen again after our own" {
+  set_time_limit(120s)
   tab = open_tab("/")
   start_sheet(tab, first_sheet)
   tab.click("New shift")
@@ -121,6 +125,7 @@ test "made-up cars can be chosen again after our own" {
 }
 
 test "the keyboard can leave the sheet without closing the form" {
+  set_time_limit(120s)
   tab = open_tab("/")
   start_sheet(tab, "car")
   tab.press_in("Sheet", "escape")

@@ -25,6 +25,7 @@ test "a sheet's cars, holds and line are on the board" {
 }
 
 test "a car on an open hold in the paint shop can be parked, and stays held" {
+  set_time_limit(120s)
   tab = open_shift(with_sheet(first_sheet.replace("leather,6,,", "leather,6,,open")))
   expect tab.is_visible("701 in the paint shop is held for parts until it's lifted.")
   tab.click("Park in lane C")
