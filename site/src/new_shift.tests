@@ -1,6 +1,6 @@
 import test_tabs { css, open_tab }
 import ./desk { lane, release, start_sheet }
-import ./rules/samples { first_sheet, long_sheet }
+import ./rules/samples { first_sheet, flawed_sheet, long_sheet }
 
 with test_tabs
 
@@ -97,6 +97,18 @@ test "a faulty sheet starts nothing, and keeps its text beside the list of fault
 
   start_sheet(tab, long_sheet(601))
   expect tab.texts(css(".faults li")) == ["Line 602: A sheet can have only 600 cars."]
+}
+
+test "a row that's a comma short is refused if it puts an open hold under ready" {
+  set_time_limit(120s)
+  tab = open_tab("/")
+  start_sheet(tab, flawed_sheet.replace("621,B,sunroof,4,,,,blue", "621,B,sunroof,4,open"))
+  expect tab.texts(css(".faults li"))
+    == [`Line 5: The ready column is "open", and has to be a whole number or blank.`]
+
+  tab.type("Sheet", flawed_sheet.replace("621,B,sunroof,4,,,,blue", "621,B,sunroof,4,3"))
+  tab.click("Start shift")
+  expect lane(tab, "B") == "621" and tab.count(css(".car.held")) == 0
 }
 
 test "a sheet can be opened from a file, if that's text" {

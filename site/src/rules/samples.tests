@@ -146,6 +146,18 @@ pub const until_stuck: List<Move> = [
   :park(2), :release(0, []), :release(2, []),
 ]
 
+// The sheet of the cases for repainting, which is also for three lanes of two places.
+pub const flawed_sheet = """
+  car,place,options,due,ready,held,part,color
+  501,sent,,,,,,
+  611,A,sunroof,3,,,,red
+  612,A,,2,,,,
+  621,B,sunroof,4,,,,blue
+  701,paint,,5,1,,,
+  702,paint,leather,9,7,,,
+  703,paint,,10,8,,,
+  """
+
 // Paint cars with no options, which are all at the gate. Car n is due at n.
 pub fn long_sheet(count: Size) -> Text {
   "car,place,options,due,ready\n"

@@ -88,7 +88,7 @@ fn Reader.row(edit self, record: Record) -> Row {
   place = @place(record)
   options = @options(record)
   due = if place == :sent { 0 } else { @due(record, is_needed: place is not none) }
-  ready = if place == :paint { @ready(record) } else { 0 }
+  ready = if place == :paint { @ready(record) } else { @ignored_ready(record) }
   lack = @lack(record)
   if place == :sent and lack is not none { @report(record, "A sent car can't be held.") }
   Row {
@@ -172,6 +172,22 @@ fn Reader.ready(edit self, record: Record) -> Int {
   }
 
   @last_ready
+}
+
+// Only a paint car needs a ready. But in a row that's a comma short, this is where the hold lands.
+fn Reader.ignored_ready(edit self, record: Record) -> Int {
+  written = cell(record, :ready)
+  if not written.is_empty() and not is_whole_number(written) {
+    @reject(record, :ready, "a whole number or blank")
+  }
+
+  0
+}
+
+// It can be too long for an Int.
+fn is_whole_number(text: Str) -> Bool {
+  digits = text.strip_prefix("-") else text.strip_prefix("+") else text
+  not digits.is_empty() and digits.bytes.all(it => it.is_digit())
 }
 
 fn Reader.lack(edit self, record: Record) -> Lack? {

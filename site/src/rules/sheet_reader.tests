@@ -39,8 +39,21 @@ test "case and spaces are ignored, except that a part stays as it's written" {
 }
 
 test "due is ignored for a sent car, ready outside the paint shop, and a part without a hold" {
-  rows = read(headings + "1,sent,,soon,x\n2,A,,1,x,,seats\n3,A,,1,,2", 3, 2)
+  rows = read(headings + "1,sent,,soon,7\n2,A,,1,7,,seats\n3,A,,1,,2", 3, 2)
   expect rows.map(row => row.lack) == [none, none, Lack { part: "parts", until: 2 }]
+}
+
+test "outside the paint shop, a ready can be any whole number, and nothing else" {
+  row = each("1,sent,,,?\n2,A,,1", "1,A,,1,?")
+  for word in "3 0 -3 +3 007 10000 99999999999999999999".words() {
+    expect read(headings + row.replace("?", word), 3, 2)
+      == read(headings + row.replace("?", ""), 3, 2)
+  }
+
+  for word in "open x 3.0 1e3 - + -+3 3- 99999999999999999999x".words() {
+    expect faults_of(headings + row.replace("?", word))
+      == ["2: The ready column is \"{word}\", and has to be a whole number or blank."]
+  }
 }
 
 test "every faulty line is listed, with all of its reasons" {
@@ -84,7 +97,7 @@ test "each range takes its ends, and nothing beyond them" {
   (row, good, bad) = each(
     ("?,A,,1", "1 999999", "0 1000000 -1 1.5 x 99999999999999999999"),
     ("1,A,,?", "-9999 0 9999", "-10000 10000 1e3"),
-    ("1,paint,,1,?", "1 9999", "0 10000 x"),
+    ("1,paint,,1,?", "1 9999", "0 10000 x open"),
     ("1,A,,1,,?", "2 9999 open", "1 10000 yes"),
     ("1,?,,1", "a C paint", "D AB 1"),
     ("1,A,?,1", "hybrid", "hybrid+ + tow_bar"),
