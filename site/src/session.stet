@@ -174,6 +174,7 @@ fn explain(refusal: Refusal, lane: Size = 0) {
     :car_held => "{name}'s front car is held for missing parts."
     :breach_not_accepted => "{name}'s front car would breach a limit."
     :can_still_move => "The line only waits when no car can move."
+    :not_at_front => "A car can be repainted only from the front of its lane."
   }
 
   toasts.show(words, kind: :warning, duration: 3s)

@@ -6,8 +6,11 @@ pub type Lane {
   pub readonly places: Size,
   pub readonly entered: List<Car>,
   pub readonly gone: Size,
+  // The positions in `entered` of those that left for the paint shop, and not for assembly.
+  pub readonly repainted: List<Size> = [],
 }
   claim @gone <= @entered.size
+  claim every at in @repainted { at < @gone }
   // A lane never holds more cars than it has places.
   claim @entered.size - @gone <= @places
 
@@ -19,6 +22,11 @@ pub fn Lane.new(places: Size, cars: [Car]) -> Lane {
 
 // The cars in the lane now, front first.
 pub fn Lane.cars(self) -> [Car] { @entered[@gone..] }
+
+// The cars that have left for assembly, in the order that they entered.
+pub spec fn Lane.released(self) -> [Car] {
+  range_list(0, @gone).filter(at => not @repainted.has(at)).map(at => @entered[at])
+}
 
 pub fn Lane.front(self) -> read Car? { @entered.get(@gone) }
 
@@ -39,6 +47,15 @@ pub fn Lane.leave(edit self) -> Car {
 
   @gone += 1
   @entered[@gone - 1]
+}
+
+pub fn Lane.leave_for_paint(edit self) -> Car {
+  require not @is_empty()
+  claim [result] + @cars() == old @cars()
+
+  car = @leave()
+  @repainted.push(@gone - 1)
+  car
 }
 
 // Lanes are lettered from A.

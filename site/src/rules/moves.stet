@@ -16,6 +16,7 @@ pub type Move =
   | hold(number: Int)
   | lift_hold(number: Int)
   | hold_open(number: Int)
+  | repaint(number: Int)
 
 pub Move is Json
 
@@ -72,6 +73,7 @@ pub fn Move.make(self, edit shift: Shift) {
     :hold(number) => shift.hold(number, reported_hold_takts)
     :hold_open(number) => shift.hold_open(number)
     :lift_hold(number) => shift.lift_hold(number)
+    :repaint(number) => shift.repaint(number)
   }
 }
 

@@ -12,6 +12,12 @@ test "a shift that was saved with every kind of move reads back" {
     == [(2, 112, 0), (3, 110, 0), (4, 108, 0), (5, 113, 2)]
 }
 
+test "a saved repaint reads back, unless its car wasn't at a front" {
+  shift = (read_logbook(`{"moves":[{"repaint":112}]}`) else panic("it can't be read")).replay()
+  expect shift.lanes[1].cars().map(car => car.number) == [109, 122]
+  expect read_logbook(`{"moves":[{"repaint":109}]}`) is none
+}
+
 // A checksum of all that a replay depends on, in a roster's first hundred order books.
 fn fingerprint(roster: Roster) -> Int {
   var numbers = List<Int>()

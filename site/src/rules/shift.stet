@@ -5,6 +5,9 @@ import ./holds { Hold, is_held, unnamed_part }
 import ./lanes { Lane }
 import ./spacing { Limits }
 
+// A repainted car reaches the gate again this many takts after it left its lane.
+pub const repaint_takts = 6
+
 // `breaches` are the limits that the car went over.
 pub data Release { car: Car, lane: Size, takt: Int, breaches: List<Option> }
 
@@ -16,11 +19,12 @@ pub type Refusal =
   | car_held
   | breach_not_accepted
   | can_still_move
+  | not_at_front
 
 pub type Shift {
   pub readonly limits: Limits,
   pub readonly takt: Int,
-  // The cars that haven't entered a lane yet, in the order that they leave the paint shop.
+  // The cars in the paint shop or at its gate, in the order that they'll be parked.
   pub readonly coming: List<Car>,
   pub readonly lanes: List<Lane>,
   pub readonly holds: List<Hold>,
@@ -33,7 +37,7 @@ pub type Shift {
   claim every lane in @lanes { lane.places > 0 and lane.places == @lanes[0].places }
   // Cars leave each lane in exactly the order that they entered it.
   claim every at, lane in @lanes {
-    @releases.filter(it => it.lane == at).map(it => it.car) == lane.entered[..lane.gone]
+    @releases.filter(it => it.lane == at).map(it => it.car) == lane.released()
   }
   // No car was held in the takt when it was released.
   claim every it in @releases {
@@ -255,6 +259,20 @@ pub fn Shift.release(edit self, lane: Size, accepted: [Option]) {
   @line.push(car)
   @releases.push(Release { car, lane, takt: @takt, breaches })
   @takt += 1
+}
+
+// The lane that has this car at its front.
+pub fn Shift.lane_led_by(self, number: Int) -> Size? {
+  @lanes.find_where(lane => lane.front()?.number == number)
+}
+
+// Sends a car back to the paint shop, which takes no takt. It has to be at a front, or it would
+// leave its lane ahead of a car that entered first.
+pub fn Shift.repaint(edit self, number: Int) {
+  lane = @lane_led_by(number) else fail Refusal.not_at_front
+  car = Car { ..@lanes[lane].leave_for_paint(), ready: @takt + repaint_takts }
+  place = @coming.find_where(other => other.ready > car.ready) else @coming.size
+  @coming.insert(place, car)
 }
 
 // Lets a takt go by without a car.

@@ -104,3 +104,64 @@ test "a lift is needed only once no wait could let a car move" {
   expect not board(["-", "-"], holds: open + [held(21, until: 9999)]).needs_lift()
   expect not board(["", ""]).needs_lift()
 }
+
+test "a repainted car frees its place at once, and can be parked again after six takts" {
+  var shift = board(["s - -"], line: "-")
+  was = copy shift.lanes[0].cars()[0]
+  shift.repaint(11)
+  expect numbers(shift.lanes[0].cars()) == [12, 13] and shift.lanes[0].free_places() == 1
+  expect shift.coming == [Car { ..was, ready: 7 }]
+  expect shift.takt == 1 and numbers(shift.line) == [1] and shift.releases.is_empty()
+
+  while shift.takt < 7 {
+    expect shift.park(0) fails Refusal.no_car_arrived
+    if shift.can_release(0) { shift.release(0, []) } else { shift.wait() }
+  }
+
+  shift.park(0)
+  shift.repaint(11)
+  expect shift.coming == [Car { ..was, ready: 13 }] and not shift.is_over()
+}
+
+test "a repainted car goes behind every car that's ready by then, and ahead of the rest" {
+  (readies, order) =
+    each(("1 7 7 8", "91 92 93 11 21 94"), ("8 8", "11 21 91 92"), ("1 6", "91 92 11 21"))
+  coming = readies.words().map(word => word.to_int() else panic("it's a number"))
+  var shift = Shift(Handover {
+    limits: samples.limits,
+    places: 1,
+    lanes: [[Car { number: 11 }], [Car { number: 21 }]],
+    coming: List.filled_by(coming.size, at => Car { number: 91 + at, ready: coming[at] }),
+  })
+
+  shift.repaint(11)
+  shift.repaint(21)
+  expect shift.coming.map(car => "{car.number}").join(" ") == order
+  expect shift.coming.filter(car => car.number > 90).map(car => car.ready) == coming
+}
+
+test "only a front car can be repainted, so none leaves ahead of one that entered first" {
+  var shift = board(["- - -", "-"], line: "-", coming: "-")
+  shift.release(1, [])
+  for number in [12, 13, 21, 91, 1, 404] { expect shift.repaint(number) fails Refusal.not_at_front }
+
+  shift.repaint(11)
+  expect shift.repaint(11) fails Refusal.not_at_front
+  shift.repaint(12)
+  expect numbers(shift.coming) == [91, 11, 12]
+}
+
+test "a repainted car is held for as long as it would have been" {
+  var shift = board(["-", "-"], holds: [held(11, until: none), held(21, until: 9)])
+  shift.repaint(11)
+  shift.repaint(21)
+  while shift.must_wait() { shift.wait() }
+  for lane in 0..2 {
+    shift.park(lane)
+    expect shift.release(lane, []) fails Refusal.car_held
+  }
+
+  while shift.must_wait() { shift.wait() }
+  shift.release(1, [])
+  expect shift.releases[0].takt == 9 and shift.needs_lift()
+}
