@@ -34,6 +34,11 @@ pub fn release(tab: BrowserTab, letters: Str) {
   for letter in letters.words() { tab.click("Release from lane {letter}") }
 }
 
+pub fn repaint(tab: BrowserTab, number: Int) {
+  tab.click(css("#car-{number}"))
+  tab.click("Repaint it")
+}
+
 // Pastes a sheet into the form, and tries to start it.
 pub fn start_sheet(tab: BrowserTab, text: Str, lanes: Int = 3, places: Int = 2) {
   tab.click("New shift")

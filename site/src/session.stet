@@ -164,6 +164,10 @@ pub fn lift_hold(number: Int) {
   make(:lift_hold(number)) catch refusal { explain(refusal) }
 }
 
+pub fn repaint(number: Int) {
+  make(:repaint(number)) catch refusal { explain(refusal) }
+}
+
 fn explain(refusal: Refusal, lane: Size = 0) {
   name = "Lane {letter(lane)}"
   words = match refusal {

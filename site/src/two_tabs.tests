@@ -20,7 +20,19 @@ test "a car that another tab has just held isn't released" {
   expect tab.texts(css(".car.held b")) == ["108", "112"]
 }
 
-type Change = park | release | breach | hold | lift | wait | advice | autoplay | undo | redo | begin
+type Change =
+  | park
+  | release
+  | breach
+  | hold
+  | lift
+  | repaint
+  | wait
+  | advice
+  | autoplay
+  | undo
+  | redo
+  | begin
 
 // Each change can be made on the board that this opens.
 fn open_for(change: Change) -> BrowserTab {
@@ -41,6 +53,7 @@ fn make(tab: BrowserTab, change: Change) {
     :breach => ["Release from lane C", "Release 113 anyway"]
     :hold => [css("#car-112"), "Hold it for 6 takts"]
     :lift => ["Lift the hold on 108"]
+    :repaint => [css("#car-112"), "Repaint it"]
     :wait => ["Wait a takt"]
     :advice => ["Follow advice"]
     :autoplay => ["Autoplay"]

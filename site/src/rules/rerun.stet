@@ -21,7 +21,7 @@ pub fn lifts(setup: Setup, worked: Shift) -> List<Lift> {
 }
 
 // Whether these moves changed a hold in a way that a rerun doesn't follow.
-pub fn is_rough(moves: [Move], lifts: [Lift]) -> Bool {
+pub fn changes_holds(moves: [Move], lifts: [Lift]) -> Bool {
   moves.any(move => match move {
     :hold(_) | :hold_open(_) => true
     :lift_hold(number) => not lifts.any(lift => lift.number == number)

@@ -24,8 +24,8 @@ test "an open hold ends when it was first lifted, and any other when the sheet s
   while rival.take_turn() {}
   expect takts(rival.shift) == [(2, 1), (1, 4), (3, 20)]
 
-  expect not is_rough(moves[..5], found)
-  expect is_rough([:hold_open(1)], found) and is_rough([:lift_hold(3)], found)
+  expect not changes_holds(moves[..5], found)
+  expect changes_holds([:hold_open(1)], found) and changes_holds([:lift_hold(3)], found)
 }
 
 test "a rerun stops at an open hold that was never lifted" {

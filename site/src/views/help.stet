@@ -3,6 +3,7 @@ import widgets/dialog
 import widgets/shortcuts
 import ../commands
 import ../rules/adviser { takts_ahead }
+import ../rules/shift { repaint_takts }
 
 pub view Help() {
   <dialog.Dialog class="help" aria-labelledby="help-title" on.close={commands.close_dialog()}>
@@ -30,6 +31,10 @@ pub view Help() {
       <li>
         <b>"Holds. "</b>
         "A car with missing parts can't leave, and traps those behind it. Press a parked car to hold it yourself, for a few takts or until you lift the hold."
+      </li>
+      <li>
+        <b>"Repainting. "</b>
+        "Press a lane's front car to send it back to the paint shop. It reaches the gate again {repaint_takts} takts later."
       </li>
       <li>
         <b>"The adviser "</b>

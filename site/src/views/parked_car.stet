@@ -1,4 +1,4 @@
-// A car in a lane. Pressing it opens its details, where it can be held.
+// A car in a lane. Pressing it opens its details, where it can be held or repainted.
 import widgets/menus
 import ../rules/alerts { Standing }
 import ../rules/moves { reported_hold_takts }
@@ -47,6 +47,22 @@ pub view ParkedCar(standing: Standing) {
           "Hold it until it's lifted"
         </button>
       }
+      <RepaintButton number={car.number}/>
     </div>
   </menus.Popover>
+}
+
+view RepaintButton(number: Int) {
+  live is_at_front = session.shift.lane_led_by(number) is not none
+
+  <button
+    disabled={not @is_at_front}
+    on.click={
+      menus.close_popover()
+      session.repaint(number)
+    }
+  >
+    "Repaint it"
+  </button>
+  if not @is_at_front { <p>"A car can be repainted only from the front of its lane."</p> }
 }

@@ -26,7 +26,7 @@ pub view Report() {
       <hgroup>
         <h2>"Shift over"</h2>
         <h3 id="report" tabindex="-1" autofocus>
-          "{@yours.sent} cars built, with {@yours.breaches.with_noun("breach", "breaches")}"
+          "{@yours.sent.with_noun("car", "cars")} built, with {@yours.breaches.with_noun("breach", "breaches")}"
         </h3>
         <p role="status">
           if @advised is some(rival) {
@@ -35,8 +35,11 @@ pub view Report() {
             "The adviser is working the same shift…"
           }
         </p>
-        if rerun.is_rough(session.moves_made, @lifts) {
+        if rerun.changes_holds(session.moves_made, @lifts) {
           <p>"You changed holds by hand, so the comparison is rough."</p>
+        }
+        if session.moves_made.any(move => move is :repaint(_)) {
+          <p>"A car was repainted, so the comparison is rough."</p>
         }
       </hgroup>
       <button on.click={session.begin(session.same_setup())}>"Work it again"</button>
