@@ -161,6 +161,21 @@ fn Model.hold_or_lift(edit self, tab: BrowserTab, car: Car) {
   }
 }
 
+// Returns false if the car would have to leave its lane ahead of another.
+fn Model.repaint(edit self, tab: BrowserTab, lane: Size, place: Size) -> Bool {
+  tab.click(css("#car-{@lanes[lane][place].number}"))
+  if place > 0 {
+    expect tab.is_disabled("Repaint it")
+    tab.press("escape")
+    return false
+  }
+
+  tab.click("Repaint it")
+  car = Car { ..@lanes[lane].remove(0), ready: @takt + 6 }
+  @coming = (@coming + [car]).sorted_by(it => it.ready)
+  true
+}
+
 fn Model.wait(edit self, tab: BrowserTab) {
   tab.press("w")
   if every lane in 0..@lanes.size { not @can_park(lane) and not @can_release(lane) } { @takt += 1 }
@@ -182,6 +197,9 @@ fn Model.expect_shown(self, tab: BrowserTab) {
   expect tab.texts(css(".track .car.held b")) == numbers(held)
   expect tab.texts(css(".track .car.trapped b")) == numbers(trapped)
   expect tab.texts(css(".sent b")) == numbers(@line)
+  expect tab.texts(css(".queue .tag b")) == numbers(@coming.filter(car => car.ready <= @takt + 6))
+  expect tab.texts(css(".queue .wet b"))
+    == numbers(@coming.filter(car => 0 < car.ready - @takt <= 6))
   expect tab.texts(css("#held .blockage b")) == numbers(held + @coming.filter(car => @is_held(car)))
 
   overdue = (waiting + @coming).filter(car => car.due < @takt).sorted_by(car => car.due)
@@ -230,6 +248,36 @@ test "the page agrees with the model on a sheet's cars, until a hold has to be l
   }
 
   expect was_stuck
+}
+
+test "the page agrees with the model while cars are repainted" {
+  set_time_limit(180s)
+  setup = Setup { lanes: 3, places: 3 }
+  var model = Model(setup), rng = random.new(1), verdicts = Set<Text>()
+  var repainted = List<Int>(), refusals = 0, was_held = false
+  tab = open_shift(setup)
+  tab.click("Show advice")
+  for _ in 0..90 {
+    model.step(tab, edit rng, edit verdicts)
+    lane = rng.below(3)
+
+    // Without more parking, the queue would grow too fast for a repainted car to get through it.
+    model.park(tab, lane)
+    if model.lanes[lane].is_empty() or not rng.chance(0.3) { continue }
+    place = rng.below(model.lanes[lane].size)
+    car = copy model.lanes[lane][place]
+    if model.repaint(tab, lane, place) {
+      repainted.push(car.number)
+      was_held = was_held or model.is_held(car)
+    } else {
+      refusals += 1
+    }
+
+    model.expect_shown(tab)
+  }
+
+  // A car was refused, one went while it was held, and one came back and was sent.
+  expect refusals > 0 and was_held and model.line.any(car => repainted.has(car.number))
 }
 
 test "the page agrees with a plain model, and shows every breach before its release" {

@@ -1,6 +1,6 @@
 // Working a shift from a sheet. The first sheet and its answers come from the ticket's cases.
 import test_tabs { BrowserTab, css, wait }
-import ./desk { lane, open_shift, release }
+import ./desk { lane, open_shift, release, repaint }
 import ./rules/samples { first_sheet, long_sheet, until_stuck, with_sheet }
 
 with test_tabs
@@ -84,4 +84,15 @@ test "a shift of 600 cars can be worked, undone and reloaded" {
   for key in ["a", "shift+a", "b", "shift+b", "ctrl+z"] { tab.press(key) }
   tab.reload()
   expect score(tab) == ["2", "1 of 600", "0", "0"] and lane(tab, "B") == "2"
+}
+
+test "a repainted car goes to the back of 600, and the handover still has them all" {
+  set_time_limit(180s)
+  tab = open_shift(with_sheet(long_sheet(600), lanes: 5, places: 4), [:park(0)])
+  repaint(tab, 1)
+  expect tab.is_visible("599 at the gate, 1 still in paint") and score(tab)[1] == "0 of 600"
+  tab.click("Hand over")
+  tab.click("Copy sheet")
+  rows = (tab.copied() else panic("nothing was copied")).lines()
+  expect rows.size == 601 and rows[600] == "1,paint,,1,7,,,silver"
 }

@@ -1,8 +1,10 @@
+import random
+import ./alerts
 import ./cars { Car }
 import ./opening
 import ./orders
 import ./rerun
-import ./samples { board, held, long_sheet, numbers, random_board, with_sheet }
+import ./samples { board, held, long_sheet, numbers, random_board, random_move, with_sheet }
 import ./score
 import ./setup { Setup }
 import ./shift { Handover }
@@ -65,6 +67,26 @@ test "following the advice finishes any shift, with no breach that another lane 
   }
 
   expect shift.is_over() and shift.releases.size == 24
+}
+
+test "after any repaints, the adviser repaints nothing and sends each car once" (seed: Int) {
+  set_time_limit(120s)
+  var rng = random.new(seed)
+  var shift = orders.begin_shift(Setup { book: rng.between(1, 9999), lanes: 2, places: 3 })
+  cars = alerts.waiting(shift).map(it => Car { ..it.car, ready: 0 })
+  for _ in 0..150 {
+    random_move(edit rng, shift).make(edit shift) catch _ { continue }
+  }
+
+  expect shift.coming == shift.coming.sorted_by(car => car.ready)
+  for car in cars { shift.lift_hold(car.number) }
+  while advise(shift).next is some(move) {
+    expect move is not :repaint(_)
+    move.make(edit shift)
+  }
+
+  expect shift.releases.map(it => Car { ..it.car, ready: 0 }).sorted_by(car => car.number)
+    == cars.sorted_by(car => car.number)
 }
 
 test "the recommended release stays the same once the recommended parking is done" {

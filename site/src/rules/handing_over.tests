@@ -1,11 +1,13 @@
-import random { Rng }
+import random
 import ./adviser
 import ./alerts
 import ./cars { Option }
 import ./forecast
 import ./moves { Logbook, Move }
 import ./opening
-import ./samples { first_sheet, long_sheet, numbers, second_sheet, until_stuck, with_sheet }
+import ./samples {
+  first_sheet, long_sheet, numbers, random_move, second_sheet, until_stuck, with_sheet,
+}
 import ./setup { Roster, Setup }
 import ./sheet_reader
 import ./stations
@@ -84,19 +86,6 @@ fn board(shift: Shift) -> List<Text> {
   cars
     + loads.map(it => "{it.load} {it.rest}")
     + ["{forecast.cars_until_breach(shift) else 0} {shift.needs_lift()}"]
-}
-
-fn random_move(edit rng: Rng, shift: Shift) -> Move {
-  lane = rng.below(shift.lanes.size)
-  number = rng.choice(alerts.waiting(shift))?.car.number else 0
-  match rng.below(16) {
-    0 => :hold(number)
-    1 => :hold_open(number)
-    2 | 3 => :lift_hold(number)
-    4 | 5 => :wait
-    6..=10 => :park(lane)
-    else => :release(lane, shift.lanes[lane].front().map(car => shift.breaches(car)) else [])
-  }
 }
 
 test "a handover gives the same board and the same advice, at any point of a shift" (

@@ -1,5 +1,6 @@
 // Small cars and limits that the rules' tests share.
 import random { Rng }
+import ./alerts
 import ./cars { Car, Option }
 import ./holds { Hold }
 import ./moves { Move }
@@ -99,6 +100,21 @@ pub fn varied_board(seed: Int) -> Shift {
 pub fn random_limit(edit rng: Rng) -> Limit {
   run = rng.between(1, longest_run)
   Limit { most: rng.between(1, run), run }
+}
+
+// The rules may refuse it.
+pub fn random_move(edit rng: Rng, shift: Shift) -> Move {
+  lane = rng.below(shift.lanes.size)
+  number = rng.choice(alerts.waiting(shift))?.car.number else 0
+  match rng.below(17) {
+    0 => :hold(number)
+    1 => :hold_open(number)
+    2 | 3 => :lift_hold(number)
+    4 | 5 => :wait
+    6..=10 => :park(lane)
+    11 => :repaint(shift.lanes[lane].front()?.number else number)
+    else => :release(lane, shift.lanes[lane].front().map(car => shift.breaches(car)) else [])
+  }
 }
 
 fn random_cars(edit rng: Rng, count: Size, first: Int, demand: F64 = 0.25) -> List<Car> {
