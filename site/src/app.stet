@@ -40,6 +40,9 @@ claim never uses breach_dialog.ReleaseAnyway except [BreachDialog]
 // Only the two views with a button for it can lift a hold, so advice, autoplay and keys can't.
 claim never uses session.lift_hold except [attention.HeldCar, parked_car.ParkedCar]
 
+// Only the button in a parked car's details can repaint it, so advice, autoplay and keys can't.
+claim never uses session.repaint except [parked_car.RepaintButton]
+
 // What's saved is a new shift with the chosen setup, the last one with one more move, or what undo
 // or redo brought back.
 claim before session.switch_to(logbook) {

@@ -36,7 +36,7 @@ pub fn Lane.free_places(self) -> Int { @places - (@entered.size - @gone) }
 
 pub fn Lane.enter(edit self, take car: Car) {
   require @free_places() > 0
-  claim @cars() == old @cars() + [car]
+  claim @cars() == old @cars() + [car] and @released() == old @released()
 
   @entered.push(car)
 }
@@ -44,6 +44,7 @@ pub fn Lane.enter(edit self, take car: Car) {
 pub fn Lane.leave(edit self) -> Car {
   require not @is_empty()
   claim [result] + @cars() == old @cars()
+  claim @released() == old @released() + [result]
 
   @gone += 1
   @entered[@gone - 1]
@@ -52,10 +53,17 @@ pub fn Lane.leave(edit self) -> Car {
 pub fn Lane.leave_for_paint(edit self) -> Car {
   require not @is_empty()
   claim [result] + @cars() == old @cars()
+  claim @released() == old @released()
 
-  car = @leave()
+  spec before = @repainted
+  @gone += 1
   @repainted.push(@gone - 1)
-  car
+  proof filter_same(
+    range_list(0, @gone - 1),
+    at => not before.has(at),
+    at => not @repainted.has(at),
+  )
+  @entered[@gone - 1]
 }
 
 // Lanes are lettered from A.

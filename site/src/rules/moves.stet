@@ -66,6 +66,9 @@ pub fn Move.make(self, edit shift: Shift) {
 
   claim if self is :lift_hold(number) { succeeds and not is_held(shift.holds, number, shift.takt) }
 
+  claim if self is :repaint(number) { succeeds == (old shift.lane_led_by(number) is not none) }
+  claim every number: Int { shift.copies_of(number) == old shift.copies_of(number) }
+
   match self {
     :park(lane) => shift.park(lane)
     :release(lane, accepted) => shift.release(lane, accepted)
@@ -96,6 +99,43 @@ pub fn stays_until_lifted(take shift: Shift, car: Car, moves: [Move]) -> Bool {
   shift.releases[sent_before..].all(it => it.car.number != car.number)
 }
 
+// Like the last, this is only here to be proved. Whatever is done after a repaint, that car is in
+// no lane and hasn't been released until its six takts are up.
+pub fn stays_in_paint(take shift: Shift, number: Int, moves: [Move]) -> Bool {
+  proved require shift.copies_of(number) == 1
+  claim result
+
+  start = shift.takt
+  shift.repaint(number) catch _ { return true }
+  for move in moves {
+    invariant shift.copies_of(number) == 1
+    invariant shift.takt >= start + 6
+      or any car in shift.coming { car.number == number and car.ready == start + 6 }
+
+    move.make(edit shift) catch _ { continue }
+  }
+
+  proof has_one_place(shift, number)
+  shift.takt - start >= 6
+    or (shift.lanes.all(lane => lane.cars().all(car => car.number != number))
+      and shift.releases.all(it => it.car.number != number))
+}
+
+proof fn has_one_place(shift: Shift, number: Int) {
+  require shift.copies_of(number) == 1
+
+  spec is_in_paint = any car in shift.coming { car.number == number }
+  claim if is_in_paint {
+    every lane in shift.lanes {
+      every car in lane.cars() { car.number != number }
+    }
+  }
+
+  claim if is_in_paint {
+    every it in shift.releases { it.car.number != number }
+  }
+}
+
 // This is all that's saved of a shift. The board is rebuilt by making the moves again, so even
 // storage that was edited by hand can't break a rule.
 pub data Logbook { setup: Setup = Setup {}, moves: List<Move> = [] }
@@ -111,6 +151,14 @@ pub fn Logbook.replay(self) -> Shift {
   // No move is left out, so a hold that was placed isn't forgotten.
   claim if succeeds {
     Move.make.calls.size == @moves.size and every move in @moves { Move.make(move) returned _ }
+  }
+
+  // A finished shift has sent just the cars that it began with, each as often as it was there.
+  claim if succeeds and result.is_over() {
+    every number: Int {
+      result.releases.count(it => it.car.number == number)
+        == opening.begin_shift(@setup).copies_of(number)
+    }
   }
 
   var shift = opening.begin_shift(@setup)

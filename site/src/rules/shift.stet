@@ -35,7 +35,7 @@ pub type Shift {
 }
   // The lanes are all the same length.
   claim every lane in @lanes { lane.places > 0 and lane.places == @lanes[0].places }
-  // Cars leave each lane in exactly the order that they entered it.
+  // Cars leave each lane in exactly the order that they entered it, for assembly or for a repaint.
   claim every at, lane in @lanes {
     @releases.filter(it => it.lane == at).map(it => it.car) == lane.released()
   }
@@ -62,6 +62,20 @@ pub type Shift {
         @lanes[at].places == was.places and @lanes[at].entered.starts_with(was.entered)
       }
   }
+  // Only a repaint lets a car leave a lane without being released.
+  claim every method except [repaint] {
+    every at, was in old @lanes { @lanes[at].repainted == was.repainted }
+  }
+  // No move loses or doubles a car.
+  claim every method {
+    every number: Int { @copies_of(number) == old @copies_of(number) }
+  }
+  // No car leaves the paint shop before it's ready, or has its ready takt changed there.
+  claim every method {
+    every car in old @coming { car.ready <= old @takt or @coming.has(car) }
+  }
+  // Nor does a car that's ready get stuck behind one that isn't.
+  claim every method { not is_in_order(old @coming) or is_in_order(@coming) }
   // Only lifting a hold can free a car early, even once other moves have been added.
   claim every method except [lift_hold] {
     every it in old @holds { @holds.has(it) }
@@ -145,6 +159,13 @@ pub fn Shift.has_car_to_release(self) -> Bool {
 }
 
 pub spec fn Shift.free_places(self) -> Int { @lanes.sum(lane => lane.free_places()) }
+
+// How many of this shift's cars have this number, whether in paint, parked or released.
+pub spec fn Shift.copies_of(self, number: Int) -> Int {
+  @coming.count(car => car.number == number)
+    + @lanes.sum(lane => lane.cars().count(car => car.number == number))
+    + @releases.count(it => it.car.number == number)
+}
 
 pub fn Shift.is_over(self) -> Bool {
   claim result == (@coming.size == 0 and every lane in @lanes { lane.cars().size == 0 })
@@ -263,16 +284,49 @@ pub fn Shift.release(edit self, lane: Size, accepted: [Option]) {
 
 // The lane that has this car at its front.
 pub fn Shift.lane_led_by(self, number: Int) -> Size? {
+  claim if result is some(lane) {
+    lane < @lanes.size and @lanes[lane].cars()[0].number == number
+  }
+
+  claim if result is none {
+    every lane in @lanes { lane.cars().is_empty() or lane.cars()[0].number != number }
+  }
+
   @lanes.find_where(lane => lane.front()?.number == number)
 }
 
 // Sends a car back to the paint shop, which takes no takt. It has to be at a front, or it would
 // leave its lane ahead of a car that entered first.
 pub fn Shift.repaint(edit self, number: Int) {
+  claim succeeds == (old @lane_led_by(number) is not none)
+  claim if fails { identical(self, old self) }
+  claim identical(self, Shift { ..old self, lanes: @lanes, coming: @coming })
+  claim if old @lane_led_by(number) is some(from) {
+    @lanes[from].cars() == old @lanes[from].cars()[1..]
+      and (every at, other in old @lanes { at == from or @lanes[at] == other })
+      and joins(old @coming, Car { ..old @lanes[from].cars()[0], ready: @takt + 6 }, @coming)
+  }
+
   lane = @lane_led_by(number) else fail Refusal.not_at_front
   car = Car { ..@lanes[lane].leave_for_paint(), ready: @takt + repaint_takts }
   place = @coming.find_where(other => other.ready > car.ready) else @coming.size
   @coming.insert(place, car)
+}
+
+// The car has joined the queue, and the others are as they were. If they were in the order that
+// they'll be ready, it's behind every one that's ready by its own takt, and ahead of the rest.
+spec fn joins(before: [Car], car: Car, after: [Car]) -> Bool {
+  any place in 0..=before.size {
+    after == before[..place] + [car] + before[place..]
+      and (every ahead in before[..place] { ahead.ready <= car.ready })
+      and (not is_in_order(before) or every behind in before[place..] { behind.ready > car.ready })
+  }
+}
+
+spec fn is_in_order(queue: [Car]) -> Bool {
+  every later in 0..queue.size {
+    every earlier in 0..later { queue[earlier].ready <= queue[later].ready }
+  }
 }
 
 // Lets a takt go by without a car.

@@ -64,5 +64,7 @@ view RepaintButton(number: Int) {
   >
     "Repaint it"
   </button>
-  if not @is_at_front { <p>"A car can be repainted only from the front of its lane."</p> }
+  if not @is_at_front {
+    <p>"A car can be repainted only from the front of its lane."</p>
+  }
 }
