@@ -22,8 +22,13 @@ pub fn read(text: Str, lanes: Size, places: Size) -> List<Row> {
 
   var faults = List<Fault>()
   found = records.split(text, edit faults)
-  var reader = Reader { lanes, places, faults }
-  rows = found.map(record => reader.row(record))
+  spec was_split_cleanly = faults.is_empty()
+  var reader = Reader { lanes, places, faults }, rows = List<Row>()
+  for record in found {
+    invariant if reader.faults.is_empty() { was_split_cleanly and Reader.report never called }
+
+    rows.push(reader.row(record))
+  }
 
   if found.size > most_cars {
     reader.report(found[most_cars], "A sheet can have only {most_cars} cars.")
@@ -64,6 +69,10 @@ type Reader {
   cars_in_lane: Map<Int, Int> = Map(),
   last_ready: Int = 0,
 }
+  // A fault that has been reported is never dropped.
+  claim every method except [report] {
+    if @faults.is_empty() { old @faults.is_empty() and Reader.report never called }
+  }
 
 fn Reader.report(edit self, record: Record, reason: Str) {
   @faults.push(Fault { line: record.line, reason })
