@@ -108,6 +108,7 @@ pub fn stays_in_paint(take shift: Shift, number: Int, moves: [Move]) -> Bool {
   start = shift.takt
   shift.repaint(number) catch _ { return true }
   for move in moves {
+    // There's only one such car, so while it's in the paint shop it can't be anywhere else.
     invariant shift.copies_of(number) == 1
     invariant shift.takt >= start + 6
       or any car in shift.coming { car.number == number and car.ready == start + 6 }
