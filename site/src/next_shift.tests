@@ -44,3 +44,45 @@ test "a file's own sent cars replace those that were filled in, and the form say
   expect tab.texts(css(".sent b")) == ["1", "7", "8"]
   expect tab.texts(css("#verdict-A")) == ["Within limits"]
 }
+
+// What's in a file that's opened. One with no headings leans on those that were filled in.
+type Contents = new_cars | no_headings | with_sent_cars | not_text
+type Separator = comma | semicolon | tab
+
+test "whatever files are opened, the last shift's cars start on the line unless the form says not" (
+  first: Contents,
+  others: List<Contents>,
+  separator: Separator,
+  is_from_excel: Bool,
+) {
+  set_time_limit(120s)
+  tab = open_next_shift()
+  var line: List<Text> = ["1"], parked: Text? = none
+  for at, contents in [first] + others[..min(others.size, 3)] {
+    (sent, car) = ("{10 + at}", "{20 + at}")
+    rows = "Place|car|options|due\nA|{car}||5\n"
+    cells: Text = match contents {
+      :new_cars | :not_text => rows
+      :no_headings => "{car},A,,5"
+      :with_sent_cars => rows + "\" Sent\"|{sent}"
+    }
+
+    text = cells.replace("|", [",", ";", "\t"][Int(separator)])
+    saved = if is_from_excel { "\u{feff}" + text.replace("\n", "\r\n") } else { text }
+    open_file(tab, "{at}.csv", if contents == :not_text { concat([[0xff], saved]) } else { saved })
+
+    if contents != :not_text {
+      (line, parked) = (if contents == :with_sent_cars { [sent] } else { ["1"] }, car)
+    }
+
+    // The warning lasts for as long as the text that it's about.
+    tab.click("Early shift")
+    tab.click("Our own cars")
+    expect tab.is_visible(replaced) == (line != ["1"])
+  }
+
+  if parked is none { tab.type("Sheet", tab.value("Sheet") + "2,A,,5") }
+  tab.click("Start shift")
+  expect tab.texts(css(".sent b")) == line and lane(tab, "A") == (parked else "2")
+  expect tab.texts(css("header dd"))[1] == "0 of 1"
+}
