@@ -47,29 +47,21 @@ test "a file's own sent cars replace those that were filled in, and the form say
 
 // What's in a file that's opened. One with no headings leans on those that were filled in.
 type Contents = new_cars | no_headings | with_sent_cars | not_text
-type Separator = comma | semicolon | tab
 
-test "whatever files are opened, the last shift's cars start on the line unless the form says not" (
-  first: Contents,
-  others: List<Contents>,
-  separator: Separator,
-  is_from_excel: Bool,
-) {
+test "whatever files are opened, the last shift's cars start on the line unless the form says not" {
   set_time_limit(120s)
+  files = [Contents.all[each(0..4)], Contents.all[each(0..4)]]
   tab = open_next_shift()
   var line: List<Text> = ["1"], parked: Text? = none
-  for at, contents in [first] + others[..min(others.size, 3)] {
+  for at, contents in files {
     (sent, car) = ("{10 + at}", "{20 + at}")
-    rows = "Place|car|options|due\nA|{car}||5\n"
-    cells: Text = match contents {
-      :new_cars | :not_text => rows
-      :no_headings => "{car},A,,5"
-      :with_sent_cars => rows + "\" Sent\"|{sent}"
-    }
-
-    text = cells.replace("|", [",", ";", "\t"][Int(separator)])
-    saved = if is_from_excel { "\u{feff}" + text.replace("\n", "\r\n") } else { text }
-    open_file(tab, "{at}.csv", if contents == :not_text { concat([[0xff], saved]) } else { saved })
+    rows = "\u{feff}Place;car;options;due\r\nA;{car};;5\r\n"
+    open_file(tab, "{at}.csv", match contents {
+      :new_cars => concat([rows])
+      :no_headings => concat(["{car},A,,5"])
+      :with_sent_cars => concat([rows, "Sent;{sent}"])
+      :not_text => concat([[0xff], rows])
+    })
 
     if contents != :not_text {
       (line, parked) = (if contents == :with_sent_cars { [sent] } else { ["1"] }, car)

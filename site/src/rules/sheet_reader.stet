@@ -46,6 +46,24 @@ pub fn read(text: Str, lanes: Size, places: Size) -> List<Row> {
   rows
 }
 
+// What the form holds once a file has been opened.
+pub data Opened { text: Text, replaces_sent: Bool }
+
+// Puts a file beneath the sent rows that were filled in, unless it has sent rows of its own.
+pub fn open_beneath(filled: Str, file: Str) -> Opened {
+  claim result.text == if result.replaces_sent { file } else { filled + file }
+
+  pasted = filled + file
+  replaces_sent = 0 < sent_rows(filled) < sent_rows(pasted)
+  Opened { text: if replaces_sent { file } else { pasted }, replaces_sent }
+}
+
+// Any faults are left to be listed when the sheet is started.
+fn sent_rows(text: Str) -> Int {
+  var faults = List<Fault>()
+  records.split(text, edit faults).count(record => is_sent(record))
+}
+
 fn by_line(faults: [Fault]) -> List<Fault> {
   var merged = List<Fault>()
   for fault in faults.sorted_by(it => it.line else 0) {
@@ -87,6 +105,8 @@ fn Reader.reject(edit self, record: Record, column: Column, wanted: Str) {
 
 fn cell(record: Record, column: Column) -> Str { record.cells.get(column) else "" }
 
+fn is_sent(record: Record) -> Bool { cell(record, :place).upper_ascii() == "SENT" }
+
 fn number_in(record: Record, column: Column, low: Int, high: Int) -> Int? {
   number = try cell(record, column).to_int()
   if low <= number <= high { number } else { none }
@@ -122,8 +142,8 @@ fn Reader.number(edit self, record: Record) -> Int {
 }
 
 fn Reader.place(edit self, record: Record) -> Place? {
+  if is_sent(record) { return :sent }
   word = cell(record, :place).upper_ascii()
-  if word == "SENT" { return :sent }
   if word == "PAINT" { return :paint }
 
   for lane in 0..@lanes {

@@ -16,13 +16,22 @@ pub view NewShift() {
   var draft = Setup { ..session.setup, sheet: none }
   var book: BookNumber? = session.setup.next_book()
   var is_own = session.setup.sheet is not none
-  var text = if session.setup.sheet is not none and session.shift.is_over() {
+
+  // The cars that the last shift sent, which the next one's spacing has to count.
+  var filled = if session.setup.sheet is not none and session.shift.is_over() {
     handing_over.text(session.shift)
   } else {
     ""
   }
 
+  var text = @filled
+  var is_filled_replaced = false
   var faults = List<Fault>()
+
+  fn open_file(contents: Str) {
+    opened = sheet_reader.open_beneath(@filled, contents)
+    (@text, @is_filled_replaced, @faults) = (opened.text, opened.replaces_sent, [])
+  }
 
   fn chosen() -> Setup? {
     if not @is_own { return Setup { ..@draft, book: try @book } }
@@ -71,7 +80,14 @@ pub view NewShift() {
           <small>"A sheet of up to {most_cars} cars"</small>
         </label>
       </div>
-      if @is_own { <SheetField text={edit @text} faults={edit @faults}/> }
+      if @is_own {
+        <SheetField
+          text={edit @text}
+          faults={edit @faults}
+          is_filled_replaced={@is_filled_replaced}
+          on.open={open_file(value)}
+        />
+      }
       <div class="fields">
         if not @is_own {
           <label>"Order book" <input inputmode="numeric" value={edit @book}/></label>

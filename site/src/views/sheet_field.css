@@ -9,6 +9,7 @@
 header { display: flex; gap: 12px; align-items: center; justify-content: space-between }
 header > :global(button) { flex: none }
 p { margin: 0; color: var(--faint); font-size: 12px }
+p.replaced { color: var(--late) }
 
 ul.faults {
   max-height: 8rem;

@@ -6,12 +6,17 @@ import ../rules/records { Fault }
 
 const example = "car,place,options,due\n501,sent,sunroof,\n611,A,tow bar+leather,3\n701,paint,,6"
 
-pub view SheetField(edit text: Text, edit faults: List<Fault>) {
+pub view SheetField(
+  edit text: Text,
+  edit faults: List<Fault>,
+  is_filled_replaced: Bool,
+  on.open: Text,
+) {
   action open(file: File) {
     restart if running
 
     if await Files.read_text(file) is some(contents) {
-      (@text, @faults) = (contents, [])
+      await on.open(contents)
     } else {
       reason = "That file isn't UTF-8 text. Save it as CSV UTF-8, or paste its cells here."
       @faults = [Fault { line: none, reason }]
@@ -32,6 +37,11 @@ pub view SheetField(edit text: Text, edit faults: List<Fault>) {
         <Icon name={icons.folder_open}/>"Open a file"
       </uploads.FileButton>
     </header>
+    if is_filled_replaced {
+      <p class="replaced" role="alert">
+        "The file's sent cars replace those that were filled in from the last shift."
+      </p>
+    }
     // Escape is the keyboard's way out of the field, so here it mustn't close the dialog.
     <div class="editor" on.keydown.escape={event.prevent_default()}>
       <code_view.CodeField
