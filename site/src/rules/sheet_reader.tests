@@ -176,3 +176,28 @@ test "a file replaces the filled-in cars just when it has a sent row, however it
   // With nothing filled in, there's nothing to replace.
   expect open_beneath("", file) == Opened { text: file, replaces_sent: false }
 }
+
+const stray_quote = """
+  car,place,options,due,held,part
+  1,A,,5,open,"axle
+  2,B,,5,3,rim 17"
+  3,C,,5
+  """
+
+const ditto_marks = """
+  car,place,options,due,held,part
+  1,A,,5,open,axle
+  2,B,,5,3,"
+  3,C,,5,4,"
+  4,A,,6
+  """
+
+test "a stray quote or a ditto mark that would swallow the next row is a fault where it stands" {
+  line_break = "A cell has a line break in it. Look for a stray quote."
+  expect faults_of(stray_quote) == ["2: {line_break}"]
+  expect faults_of(ditto_marks) == ["3: {line_break}"]
+
+  mended = read(stray_quote.replace(`"axle`, `"axle, rear"`), 3, 2)
+  expect mended.map(row => (row.car.number, row.lack?.part else ""))
+    == [(1, "axle, rear"), (2, `rim 17"`), (3, "")]
+}
