@@ -21,16 +21,24 @@ pub data Fault { line: Int?, reason: Text }
 
 // What a heading row sets. A column is none if its heading is blank or unknown.
 type Layout { separator: Separator, headings: List<Text>, columns: List<Column?> }
+  claim separators.has(@separator)
 
-// A line that isn't blank gives headings, a record or a fault, so none is passed over.
+const separators: List<Separator> = [',', ';', '\t']
+
 pub fn split(text: Str, edit faults: List<Fault>) -> List<Record> {
-  lines = text.replace("\r\n", "\n").replace("\r", "\n").replace("\u{feff}", "").lines()
+  // No line is passed over. Unless there's a fault, each that could have a car has its own record.
+  claim if faults.is_empty() { covers(result, lines_of(text), lines_of(text).size) }
+
+  lines = lines_of(text)
   var found = List<Record>(), layout: Layout? = none, next = 0
   while next < lines.size {
+    invariant 0 <= next <= lines.size
+    invariant if faults.is_empty() { covers(found, lines, next) }
+
     rest = lines[next..]
     next += 1
     line = next
-    if unicode.trim(rest[0].replace(",", "").replace(";", "")).is_empty() { continue }
+    if is_blank(rest[0]) { continue }
 
     if headings_in(rest, layout) is some(fresh) {
       for reason in fresh.mistakes() { faults.push(Fault { line, reason }) }
@@ -60,8 +68,24 @@ pub fn split(text: Str, edit faults: List<Fault>) -> List<Record> {
   found
 }
 
+// Whether each of the first `count` lines has a record, unless it's blank or has headings.
+spec fn covers(found: [Record], lines: [Text], count: Int) -> Bool {
+  every at in 0..count {
+    (any record in found { record.line == at + 1 }) or is_blank(lines[at]) or any it in separators {
+      (first_row(lines[at..], it) is some((cells, _)) and cells.all(cell => cell.is_empty()))
+        or (Layout.read(lines[at], it) is some(layout) and layout.known() >= 2)
+    }
+  }
+}
+
+fn lines_of(text: Str) -> List<Text> {
+  text.replace("\r\n", "\n").replace("\r", "\n").replace("\u{feff}", "").lines().map(it => copy it)
+}
+
+fn is_blank(line: Str) -> Bool { unicode.trim(line.replace(",", "").replace(";", "")).is_empty() }
+
 // The first row's cells, and how many lines it takes, since a quoted cell can have line breaks.
-fn first_row(lines: [Str], separator: Separator) -> (List<Text>, Int)? {
+fn first_row(lines: [Text], separator: Separator) -> (List<Text>, Int)? {
   leniency = csv.Leniency { quotes: :allow_bare, trim_around_quotes: true }
   var reader = csv.line_reader_with(csv.Options { separator, leniency })
   for at, line in lines {
@@ -77,22 +101,23 @@ fn first_row(lines: [Str], separator: Separator) -> (List<Text>, Int)? {
 
 // A part can be called anything, even "car;place". So a row that has a car's number where one is
 // expected is never taken for headings, and nor is one with a single heading in it.
-fn headings_in(lines: [Str], current: Layout?) -> Layout? {
+fn headings_in(lines: [Text], current: Layout?) -> Layout? {
   if current is some(layout) and layout.has_car_number(lines) { return none }
 
-  separators: List<Separator> = [',', ';', '\t']
   best = try separators.filter_map(it => Layout.read(lines[0], it)).max_by(it => it.known())
   if best.known() >= 2 { best } else { none }
 }
 
 fn Layout.read(line: Str, separator: Separator) -> Layout? {
+  require separators.has(separator)
+
   (headings, _) = try first_row([line], separator)
   Layout { separator, columns: headings.map(it => Column.from_name(it.lower_ascii())), headings }
 }
 
 fn Layout.known(self) -> Int { @columns.count(column => column is not none) }
 
-fn Layout.has_car_number(self, lines: [Str]) -> Bool {
+fn Layout.has_car_number(self, lines: [Text]) -> Bool {
   (cells, _) = first_row(lines, @separator) else return false
   @by_column(cells).get(:car)?.to_int() is not none
 }

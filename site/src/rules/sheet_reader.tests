@@ -1,3 +1,4 @@
+import random
 import ./samples { first_sheet, long_sheet }
 
 fn faults_of(text: Str) -> List<Text> {
@@ -200,4 +201,23 @@ test "a stray quote or a ditto mark that would swallow the next row is a fault w
   mended = read(stray_quote.replace(`"axle`, `"axle, rear"`), 3, 2)
   expect mended.map(row => (row.car.number, row.lack?.part else ""))
     == [(1, "axle, rear"), (2, `rim 17"`), (3, "")]
+}
+
+test "wherever quotes are typed, a sheet that's accepted starts the car on each of its lines" (
+  seed: Int,
+) {
+  var rng = random.new(seed)
+  parts = [`x`, `"`, `"x`, `x"`, `""`, `"x"`, ` "`, `"x""`, `"x|y"`]
+  for _ in 0..20 {
+    numbers = List.filled_by(rng.between(2, 4), at => at + 1)
+    var text = "car|place|options|due|held|part"
+    for number in numbers {
+      var cells: List<Text> = ["{number}", "paint", "", "5", ["", "3"][rng.below(2)], ""]
+      cells[if rng.chance(0.8) { 5 } else { rng.below(6) }] += parts[rng.below(parts.size)]
+      text += ["\n", "\r\n", "\r", "\n\n"][rng.below(4)] + cells.join("|")
+    }
+
+    rows = read(text.replace("|", [",", ";", "\t"][rng.below(3)]), 3, 2) catch _ { continue }
+    expect rows.map(row => row.car.number) == numbers
+  }
 }
