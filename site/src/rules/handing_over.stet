@@ -95,7 +95,8 @@ fn cell(row: Row, column: Column) -> Text {
     } else {
       "open"
     }
-    :part => row.lack?.part else ""
+    // A shift that was saved earlier can have a line break here, which a sheet can't.
+    :part => (row.lack?.part else "").replace("\n", " ")
     :color => row.car.paint.name
   }
 }

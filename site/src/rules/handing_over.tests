@@ -3,7 +3,7 @@ import ./adviser
 import ./alerts
 import ./cars { Option }
 import ./forecast
-import ./moves { Logbook, Move }
+import ./moves { Logbook, Move, read_logbook }
 import ./opening
 import ./samples {
   first_sheet, long_sheet, numbers, random_move, second_sheet, until_stuck, with_sheet,
@@ -58,12 +58,25 @@ type Piece = comma | semicolon | tab | quote | line_break | space | car | place 
 test "any part that can be read is handed over as it was written" (pieces: List<Piece>) {
   spelled = [",", ";", "\t", "\"", "\n", " ", "car", "place", "=", "ü"]
   part = pieces[..min(pieces.size, 6)].map(piece => spelled[Int(piece)]).join("")
-  setup = with_sheet(
-    "car,place,options,due,held,part\n1,A,,1,open,\"{part.replace("\"", "\"\"")}\"\n2,A,,1"
-  )
+  written = "car,place,options,due,held,part\n1,A,,1,open,\"{part.replace("\"", "\"\"")}\"\n2,A,,1"
+  if part.has('\n') {
+    expect with_sheet(written) fails _
+    return
+  }
+
+  setup = with_sheet(written)
   shift = opening.begin_shift(setup)
   expect shift.holds[0].part == if part.is_blank() { "parts" } else { part.trim() }
   expect rows(by_text(shift, setup)) == rows(shift) and rows(shift).size == 2
+}
+
+test "a shift that was saved with a line break in a part opens, and is handed over with a space" {
+  saved = `{"setup":{"sheet":[{"car":{"number":1,"due":5},"place":{"lane":0},"lack":{"part":"axle\n2,B,,5,3,rim 17","until":null}}]},"moves":["wait"]}`
+  logbook = read_logbook(saved) else panic("it can't be read")
+  shift = logbook.replay()
+  expect shift.holds[0].part == "axle\n2,B,,5,3,rim 17"
+  expect text(shift).lines()[1..] == [`1,A,,4,,open,"axle 2,B,,5,3,rim 17",silver`]
+  expect numbers(by_text(shift, logbook.setup).lanes[0].cars()) == [1]
 }
 
 // All that the board shows or warns of, with each takt counted from the present one.

@@ -24,6 +24,7 @@ type Layout { separator: Separator, headings: List<Text>, columns: List<Column?>
   claim separators.has(@separator)
 
 const separators: List<Separator> = [',', ';', '\t']
+const line_break = "A cell has a line break in it. Look for a stray quote."
 
 pub fn split(text: Str, edit faults: List<Fault>) -> List<Record> {
   // No line is passed over. Unless there's a fault, each that could have a car has its own record.
@@ -32,8 +33,7 @@ pub fn split(text: Str, edit faults: List<Fault>) -> List<Record> {
   lines = lines_of(text)
   var found = List<Record>(), layout: Layout? = none, next = 0
   while next < lines.size {
-    invariant 0 <= next <= lines.size
-    invariant if faults.is_empty() { covers(found, lines, next) }
+    invariant if faults.is_empty() { next <= lines.size and covers(found, lines, next) }
 
     rest = lines[next..]
     next += 1
@@ -51,12 +51,22 @@ pub fn split(text: Str, edit faults: List<Fault>) -> List<Record> {
       continue
     }
 
-    (cells, length) = first_row(rest, current.separator) else {
+    (cells, breaks) = first_row(rest, current.separator) else {
       faults.push(Fault { line, reason: "A quote is out of place, or isn't closed." })
       continue
     }
 
-    next += length - 1
+    // A broken cell may have swallowed other cars' rows. Each begins where the one before it ends.
+    if not breaks.is_empty() {
+      faults.append(List.filled_by(breaks.size, at => Fault {
+        line: line + breaks[..at].sum(),
+        reason: line_break,
+      }))
+
+      next += breaks.sum()
+      continue
+    }
+
     if cells.all(cell => cell.is_empty()) { continue }
     if current.has_stray(cells) {
       faults.push(Fault { line, reason: "A cell has no heading." })
@@ -82,15 +92,21 @@ fn lines_of(text: Str) -> List<Text> {
   text.replace("\r\n", "\n").replace("\r", "\n").replace("\u{feff}", "").lines().map(it => copy it)
 }
 
-fn is_blank(line: Str) -> Bool { unicode.trim(line.replace(",", "").replace(";", "")).is_empty() }
+fn is_blank(line: Str) -> Bool {
+  unicode.trim(line.replace(",", "").replace(";", "")).is_empty()
+}
 
-// The first row's cells, and how many lines it takes, since a quoted cell can have line breaks.
-fn first_row(lines: [Text], separator: Separator) -> (List<Text>, Int)? {
+// The first row's cells, and the number of line breaks in each one that has any.
+fn first_row(lines: [Text], separator: Separator) -> (List<Text>, List<Int>)? {
   leniency = csv.Leniency { quotes: :allow_bare, trim_around_quotes: true }
   var reader = csv.line_reader_with(csv.Options { separator, leniency })
-  for at, line in lines {
+  for line in lines {
     match reader.add_line(line) {
-      :row => return (reader.row.map(cell => copy unicode.trim(cell)), at + 1)
+      :row => {
+        breaks =
+          reader.row.map(cell => cell.bytes.count(it => it == '\n')).filter(count => count > 0)
+        return (reader.row.map(cell => copy unicode.trim(cell)), breaks)
+      }
       :invalid(_) => return none
       :need_input => {}
     }

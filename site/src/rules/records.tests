@@ -15,9 +15,16 @@ test "headings come in any order and case, and set the separator" {
   expect read(text.replace("|", separator).replace("\n", ending)) == ["4 7 Axle", "5 8 "]
 }
 
-test "cells are quoted as spreadsheets do, and a line break in one counts as a line" {
+const broken = "A cell has a line break in it. Look for a stray quote."
+
+test "cells are quoted as spreadsheets do, but a line break in one is a fault" {
   rows = `1,,,,"a, ""b"""` + "\n2,,,,\"c\nd\"\n" + `3,,,,5" pipe` + "\n" + `"","",""`
-  expect read(headings + rows) == [`2 1 a, "b"`, "3 2 c\nd", `5 3 5" pipe`]
+  expect read(headings + rows) == [`2 1 a, "b"`, `5 3 5" pipe`, "3: {broken}"]
+}
+
+test "a line break is listed where its cell begins, even if it's all that the cell has" {
+  rows = "1,\"\n\n\",,,\"x\n\"\n\"\n\"\n2,,,,y".replace("\n", each("\n", "\r\n", "\r"))
+  expect read(headings + rows) == ["8 2 y", "2: {broken}", "4: {broken}", "6: {broken}"]
 }
 
 test "a later heading row sets the columns and the separator afresh" {
@@ -27,15 +34,14 @@ test "a later heading row sets the columns and the separator afresh" {
 }
 
 test "a part that looks like headings doesn't start a new sheet" {
-  part = each(
-    "car",
-    "\"\tplace\tplace\nx\"",
-    ";car;place;options;due;",
-    "\tcar\tplace\tdue\tx",
-    "\"a\ncar,place,options,due\"",
-  )
+  part = each("car", ";car;place;options;due;", "\tcar\tplace\tdue\tx")
   found = read(headings + "1,,,,{part}\n2,,,,x")
   expect found.size == 2 and found[0].starts_with("2 1 ") and found[1].ends_with(" 2 x")
+}
+
+test "nor does one that has a line break too" {
+  part = each("\"\tplace\tplace\nx\"", "\"a\ncar,place,options,due\"")
+  expect read(headings + "1,,,,{part}\n2,,,,x") == ["4 2 x", "2: {broken}"]
 }
 
 test "blank cells can be added or left off, but a filled one needs a heading" {
