@@ -1,6 +1,7 @@
 // Holds that last until they're lifted.
 import test_tabs { css, open_tab, wait }
 import ./desk { lane, open_shift, release }
+import ./rules/samples { with_sheet }
 import ./rules/setup { Setup }
 
 with test_tabs
@@ -39,4 +40,28 @@ test "autoplay stops when only a lift could move a car, and the page says so" {
   tab.click("Lift the hold on 112")
   wait(5s)
   expect not tab.is_visible(stuck) and tab.texts(css("header dd"))[..2] == ["3", "0 of 24"]
+}
+
+test "a timed hold can be made open, and the car keeps its part until one lift frees it" {
+  set_time_limit(120s)
+  tab = open_shift(with_sheet("car,place,options,due,held,part\n1,A,,5,3,axle", lanes: 2))
+  tab.click(css("#car-1"))
+  tab.click("Hold it until it's lifted")
+  for _ in 0..3 { tab.click("Wait a takt") }
+  tab.reload()
+  expect tab.texts(css("header dd"))[0] == "4"
+  expect tab.texts(css("#held p")) == ["1 in lane A is held for axle until it's lifted."]
+
+  tab.click(css("#car-1"))
+  expect tab.texts(css(".details button")) == ["The parts have come", "Repaint it"]
+  tab.press("escape")
+  tab.click("Hand over")
+  tab.click("Copy sheet")
+  expect tab.copied()?.lines().last() == "1,A,,2,,open,axle,silver"
+  tab.click("Close")
+
+  tab.click("Lift the hold on 1")
+  release(tab, "A")
+  expect tab.texts(css(".measure .yours dd")) == ["0", "0", "3"]
+  expect tab.is_visible("You changed holds by hand, so the comparison is rough.")
 }
