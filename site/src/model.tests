@@ -30,6 +30,7 @@ type Model {
   breaches: Int = 0,
   most_breaches_at_once: Int = 0,
   breaches_put_off: Int = 0,
+  parts_held_open: List<Text> = [],
 }
 
 fn Model.new(setup: Setup) -> Model {
@@ -47,6 +48,13 @@ fn Model.new(setup: Setup) -> Model {
 
 fn Model.is_held(self, car: Car) -> Bool {
   @holds.any(hold => hold.number == car.number and hold.from <= @takt < (hold.until else 999_999))
+}
+
+// Of the holds in force on a car, the one that ends last.
+fn Model.hold_on(self, car: Car) -> Hold? {
+  @holds
+    .filter(hold => hold.number == car.number and hold.from <= @takt < (hold.until else 999_999))
+    .max_by(hold => hold.until else 999_999)
 }
 
 // Whether nothing could move even long after every car has come, and every other hold has ended.
@@ -148,13 +156,21 @@ fn Model.release(edit self, tab: BrowserTab, lane: Size, accepts: Bool) -> Text?
 
 fn Model.hold_or_lift(edit self, tab: BrowserTab, car: Car) {
   tab.click(css("#car-{car.number}"))
-  if @is_held(car) {
+  before = @hold_on(car)
+  is_open = before is some(hold) and hold.until is none
+  expect tab.is_visible("Hold it until it's lifted") == not is_open
+  expect tab.is_visible("Hold it for 6 takts") == (before is none)
+  expect tab.is_visible("The parts have come") == (before is not none)
+
+  if not is_open and car.number % 2 == 0 {
+    tab.click("Hold it until it's lifted")
+    part = before?.part else "parts"
+    @holds.push(Hold { number: car.number, part, from: @takt, until: none })
+    @parts_held_open.push(part)
+  } else if @is_held(car) {
     tab.click("The parts have come")
     takt = @takt
     @holds.retain(hold => hold.number != car.number or hold.from > takt)
-  } else if car.number % 2 == 0 {
-    tab.click("Hold it until it's lifted")
-    @holds.push(Hold { number: car.number, part: "parts", from: @takt, until: none })
   } else {
     tab.click("Hold it for 6 takts")
     @holds.push(Hold { number: car.number, part: "parts", from: @takt, until: @takt + 6 })
@@ -201,6 +217,11 @@ fn Model.expect_shown(self, tab: BrowserTab) {
   expect tab.texts(css(".queue .wet b"))
     == numbers(@coming.filter(car => 0 < car.ready - @takt <= 6))
   expect tab.texts(css("#held .blockage b")) == numbers(held + @coming.filter(car => @is_held(car)))
+  sentences = tab.texts(css("#held p:not(.trapped)"))
+  for at, hold in (held + @coming).filter_map(car => @hold_on(car)) {
+    end = hold.until.map(takt => "takt {takt}") else "it's lifted"
+    expect sentences[at].ends_with(" {hold.part} until {end}.")
+  }
 
   overdue = (waiting + @coming).filter(car => car.due < @takt).sorted_by(car => car.due)
   expect tab.texts(css("#overdue b")) == numbers(overdue)
@@ -248,6 +269,23 @@ test "the page agrees with the model on a sheet's cars, until a hold has to be l
   }
 
   expect was_stuck
+}
+
+test "the page agrees with the model while timed holds are made open, and lifted" {
+  set_time_limit(180s)
+  rows = List.filled_by(6, at => "{at + 1},{letters[at / 2]},,9,{4 + 3 * at},part {at + 1}\n")
+  setup = with_sheet("car,place,options,due,held,part\n" + rows.join(""))
+  var model = Model(setup), rng = random.new(1), verdicts = Set<Text>()
+  tab = open_shift(setup)
+  while model.line.size < 5 {
+    model.step(tab, edit rng, edit verdicts)
+    if rng.chance(0.3) and rng.choice(model.lanes.flat_map(cars => cars)) is some(car) {
+      model.hold_or_lift(tab, copy car)
+      model.expect_shown(tab)
+    }
+  }
+
+  expect model.parts_held_open.any(part => part != "parts")
 }
 
 test "the page agrees with the model while cars are repainted" {
