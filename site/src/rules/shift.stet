@@ -366,11 +366,14 @@ pub fn Shift.hold_open(edit self, number: Int) {
   // The hold that's shown is now an open one, and a car whose hold was timed still lacks that part.
   claim holds.longest(@holds, number, @takt) is some(now)
     and now.is_open()
-    and if holds.longest(old @holds, number, @takt) is some(was) { was.is_open() or now.part == was.part }
+    and if holds.longest(old @holds, number, @takt) is some(was) {
+      was.is_open() or now.part == was.part
+    }
 
   claim identical(self, Shift { ..old self, holds: @holds })
 
-  @holds.push(Hold { number, part: unnamed_part, from: @takt, until: none })
+  part = holds.longest(@holds, number, @takt)?.part else unnamed_part
+  @holds.push(Hold { number, part, from: @takt, until: none })
 }
 
 // Ends a car's hold, since its parts have come.

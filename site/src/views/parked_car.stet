@@ -38,6 +38,8 @@ pub view ParkedCar(standing: Standing) {
         >
           "Hold it for {reported_hold_takts} takts"
         </button>
+      }
+      if not session.shift.has_open_hold(car) {
         <button
           on.click={
             menus.close_popover()
