@@ -1,7 +1,7 @@
 // Working a shift from a sheet. The first sheet and its answers come from the ticket's cases.
 import test_tabs { BrowserTab, css, wait }
 import ./desk { lane, open_shift, release, repaint }
-import ./rules/samples { first_sheet, long_sheet, until_stuck, with_sheet }
+import ./rules/samples { first_sheet, long_hold_sheet, long_sheet, until_stuck, with_sheet }
 
 with test_tabs
 
@@ -55,6 +55,15 @@ test "the adviser says why it leaves a car at the gate" {
   tab = open_shift(with_sheet(rows, lanes: 2))
   expect tab.texts(css(".step b")) == ["Don't park yet", "Release 2 from lane B"]
   expect tab.texts(css(".step p"))[0] == "The only room is behind an open hold."
+}
+
+test "the adviser leaves a car at the gate when the only room is behind a timed hold" {
+  tab = open_shift(with_sheet(long_hold_sheet, lanes: 2))
+  expect tab.texts(css(".step b")) == ["Don't park yet", "Release 2 from lane B"]
+  expect tab.texts(css(".step p"))[0] == "The only room is behind a held car."
+  tab.click("Autoplay")
+  wait(30s)
+  expect tab.texts(css(".measure .yours dd")) == ["0", "0", "26"]
 }
 
 test "the report's comparisons end an open hold when the controller lifted it" {

@@ -4,7 +4,9 @@ import ./cars { Car }
 import ./opening
 import ./orders
 import ./rerun
-import ./samples { board, held, long_sheet, numbers, random_board, random_move, with_sheet }
+import ./samples {
+  board, held, long_hold_sheet, long_sheet, numbers, random_board, random_move, with_sheet,
+}
 import ./score
 import ./setup { Setup }
 import ./shift { Handover }
@@ -140,4 +142,26 @@ test "following the advice sends 600 cars with no breach, and no takt standing s
   while take_turn(edit shift) {}
   found = score.of(shift)
   expect (found.sent, found.breaches, found.idle_takts) == (600, 0, 0)
+}
+
+// The breaches, late cars and takts standing still of a shift that's worked as advised.
+fn followed(take shift: Shift) -> (Int, Int, Int) {
+  while take_turn(edit shift) {}
+  expect shift.is_over()
+  found = score.of(shift)
+  (found.breaches, found.late_cars, found.idle_takts)
+}
+
+test "it makes room for an urgent car, rather than park it behind a long hold" {
+  shift = opening.begin_shift(with_sheet(long_hold_sheet, lanes: 2))
+  advice = advise(shift)
+  expect advice.park is none and advice.next == :release(1, [])
+  expect followed(shift) == (0, 0, 26)
+}
+
+test "it parks a held car behind the hold, and keeps the other lane moving" {
+  text = long_hold_sheet.replace("1,A,,40,,30", "1,A,,70,,60")
+    + "\n5,paint,,70,1,60\n"
+    + List.filled_by(20, at => "{at + 6},paint,,{at + 4}\n").join("")
+  expect followed(opening.begin_shift(with_sheet(text, lanes: 2))) == (0, 0, 36)
 }

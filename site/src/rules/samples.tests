@@ -174,6 +174,16 @@ pub const flawed_sheet = """
   703,paint,,10,8,,,
   """
 
+// Lane B is full, and the only room for the urgent car 4 is behind a long hold. It's for two lanes of
+// two places.
+pub const long_hold_sheet = """
+  car,place,options,due,ready,held
+  1,A,,40,,30
+  2,B,,1
+  3,B,,2
+  4,paint,,3
+  """
+
 // Paint cars with no options, which are all at the gate. Car n is due at n.
 pub fn long_sheet(count: Size) -> Text {
   "car,place,options,due,ready\n"
