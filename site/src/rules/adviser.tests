@@ -1,6 +1,7 @@
-import random
+import random { Rng }
 import ./alerts
 import ./cars { Car }
+import ./holds { Hold }
 import ./opening
 import ./orders
 import ./rerun
@@ -8,7 +9,7 @@ import ./samples {
   board, held, long_hold_sheet, long_sheet, numbers, random_board, random_move, with_sheet,
 }
 import ./score
-import ./setup { Setup }
+import ./setup { Roster, Setup }
 import ./shift { Handover }
 import ./way_out
 
@@ -164,4 +165,62 @@ test "it parks a held car behind the hold, and keeps the other lane moving" {
     + "\n5,paint,,70,1,60\n"
     + List.filled_by(20, at => "{at + 6},paint,,{at + 4}\n").join("")
   expect followed(opening.begin_shift(with_sheet(text, lanes: 2))) == (0, 0, 36)
+}
+
+// A shift with any buffer, in which some lanes are held until after the last free car could go. The
+// free cars are numbered from 1 in an order that works, and each is due `slack` takts after its
+// turn. There's room behind the holds for the held cars that are among them at the gate.
+fn with_long_holds(edit rng: Rng, free_cars: Int, until: Int, slack: Int) -> Shift {
+  (count, places) = (rng.between(2, 6), rng.between(2, 6))
+  blocked = rng.between(1, count - 1)
+  var lanes = List.filled(count, List<Car>()), coming = List<Car>(), holds = List<Hold>(), room = 0
+  for at in 0..blocked {
+    size = rng.between(1, places - 1)
+    lanes[at] = List.filled_by(size, place => Car { number: 100 + 10 * at + place })
+    holds.push(held(100 + 10 * at, until: until))
+    room += places - size
+  }
+
+  for number in 1..=free_cars {
+    car = Car { number, due: number + slack }
+    with_room =
+      List.filled_by(count - blocked, at => blocked + at).filter(at => lanes[at].size < places)
+    if coming.is_empty() and rng.chance(0.95) and rng.choice(with_room) is some(at) {
+      lanes[at].push(car)
+      continue
+    }
+
+    if room > 0 and rng.chance(0.1) {
+      coming.push(Car { number: 200 + number })
+      holds.push(held(200 + number, until: until))
+      room -= 1
+    }
+
+    coming.push(car)
+  }
+
+  rng.shuffle(edit lanes)
+  Shift(Handover { limits: samples.limits, places, lanes, coming, holds })
+}
+
+test "with any buffer, a long hold delays no car that could have gone round it" (seed: Int) {
+  set_time_limit(120s)
+  var rng = random.new(seed)
+  (free_cars, idle_takts) = (rng.between(3, 40), rng.between(1, 60))
+  slack = [0, 3, 999, -70][rng.below(4)]
+  shift = with_long_holds(edit rng, free_cars, free_cars + idle_takts + 1, slack)
+  expect followed(shift) == (0, if slack < 0 { free_cars } else { 0 }, idle_takts)
+}
+
+test "its scores on the made-up shifts don't get worse" {
+  set_time_limit(300s)
+  var totals = (0, 0, 0)
+  for roster in Roster.all {
+    for book in 1..=20 {
+      (breaches, late_cars, idle_takts) = followed(orders.begin_shift(Setup { roster, book }))
+      totals = (totals.0 + breaches, totals.1 + late_cars, totals.2 + idle_takts)
+    }
+  }
+
+  expect totals.0 <= 68 and totals.1 <= 397 and totals.2 <= 19
 }
