@@ -101,21 +101,25 @@ fn most_promising(take plans: List<Plan>) -> List<Plan> {
 fn parks(shift: Shift) -> List<Move> {
   // Empty lanes are all alike, so one stands for the rest.
   first_empty = shift.lanes.find_where(lane => lane.is_empty())
-  var clear = List<Move>(), blocked = List<Move>()
+  var clear = List<Move>(), blocked = List<Move>(), has_free_lane = false
   for at, lane in shift.lanes {
     if not shift.can_park(at) or (lane.is_empty() and at != first_empty) { continue }
     if lane.cars().any(car => shift.has_open_hold(car)) {
       blocked.push(:park(at))
     } else {
       clear.push(:park(at))
+      has_free_lane = has_free_lane or not lane.cars().any(car => shift.is_held(car))
     }
   }
 
   // An open hold may never end. So cars that have one are kept together, and any other car only
   // goes behind one if the rules leave no other move.
-  if blocked.is_empty() { return clear }
-  if shift.has_open_hold(shift.coming[0]) { return blocked }
-  if clear.is_empty() and not shift.has_car_to_release() { blocked } else { clear }
+  if not blocked.is_empty() and shift.has_open_hold(shift.coming[0]) { return blocked }
+
+  // Parking behind a hold brings no car to a front. It can still be done after a release, which may
+  // have made better room.
+  if not has_free_lane and shift.has_car_to_release() { return [] }
+  if clear.is_empty() { blocked } else { clear }
 }
 
 // A breach is only considered if no front car can leave without one.

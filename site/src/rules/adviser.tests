@@ -116,7 +116,7 @@ test "it avoids at least three quarters of the breaches that there would be with
 }
 
 test "it may give up a way round the next breach, by parking a car in the empty lane" {
-  var shift = orders.begin_shift(Setup { roster: :night, book: 6330, lanes: 2, places: 2 })
+  var shift = orders.begin_shift(Setup { roster: :night, book: 10, lanes: 2, places: 2 })
   shift.release(1, [])
   expect way_out.exists(shift)
   expect not advise(shift).releases[0].breaches.is_empty()

@@ -30,8 +30,11 @@ pub fn cost(shift: Shift, start: Int) -> Int {
     total += release.car.lateness(release.takt) * per_late_takt
   }
 
+  // A late car costs as much at the gate as at a lane's front, or blocking a lane would hide it.
   total
     + shift.lanes.sum(lane => trouble_in(lane, shift))
+    + shift.coming.sum(car => car.lateness(shift.takt)) * (per_late_takt + per_takt_out_of_order)
+    + takts_lost_to_traps(shift) * per_idle_takt
     + Option.all.sum(option => pressure(shift, option))
 }
 
@@ -63,4 +66,36 @@ fn trouble_in(lane: Lane, shift: Shift) -> Int {
   }
 
   total
+}
+
+// Once the free cars have run out, the line stands still. This counts the takts of that which could
+// have been filled by cars that are trapped behind a hold.
+fn takts_lost_to_traps(shift: Shift) -> Int {
+  // For each car, the takt when its own hold is over, and the takt when its way is clear.
+  var waits = List<(Int, Int)>(), first_clear = Int.max_value()
+  for lane in shift.lanes {
+    var clear = shift.takt
+    for car in lane.cars() {
+      free = free_from(shift, car)
+      waits.push((free, clear))
+      clear = max(clear, free)
+    }
+
+    first_clear = min(first_clear, clear)
+  }
+
+  for car in shift.coming { waits.push((free_from(shift, car), first_clear)) }
+  run_out = shift.takt + waits.count(((free, clear)) => max(free, clear) == shift.takt)
+  var lost = 0
+  for (free, clear) in waits {
+    if clear > max(free, run_out + lost) { lost += 1 }
+  }
+
+  lost
+}
+
+// An open hold may never end.
+fn free_from(shift: Shift, car: Car) -> Int {
+  hold = shift.hold_on(car) else return shift.takt
+  hold.until else Int.max_value()
 }

@@ -18,6 +18,16 @@ pub fn for_parking(shift: Shift, lane: Size) -> Text {
   }
 }
 
+// Why the arriving car should stay at the gate, though there's room for it.
+pub fn for_not_parking(shift: Shift) -> Text {
+  with_room = shift.lanes.filter(lane => lane.free_places() > 0)
+  if with_room.all(lane => lane.cars().any(car => shift.has_open_hold(car))) {
+    return "The only room is behind an open hold."
+  }
+
+  "The only room is behind a held car."
+}
+
 pub fn for_release(shift: Shift, release: Release) -> Text {
   car = release.car
   if not release.breaches.is_empty() {

@@ -174,8 +174,8 @@ pub const flawed_sheet = """
   703,paint,,10,8,,,
   """
 
-// Lane B is full, and the only room for the urgent car 4 is behind a long hold. It's for two lanes of
-// two places.
+// Lane B is full, and the only room for the urgent car 4 is behind a long hold. It's for two lanes
+// of two places.
 pub const long_hold_sheet = """
   car,place,options,due,ready,held
   1,A,,40,,30

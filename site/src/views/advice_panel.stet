@@ -48,7 +48,7 @@ view ParkStep() {
       reason={reasons.for_parking(shift, lane)}
     />
   } else if any lane in 0..shift.lanes.size { shift.can_park(lane) } {
-    <Step title="Don't park yet" reason="The only room is behind an open hold."/>
+    <Step title="Don't park yet" reason={reasons.for_not_parking(shift)}/>
   } else if shift.arriving() is not none {
     <Step title="Nowhere to park" reason="Every lane is full."/>
   } else if shift.coming.is_empty() {
