@@ -6,7 +6,8 @@ import ./opening
 import ./orders
 import ./rerun
 import ./samples {
-  board, held, long_hold_sheet, long_sheet, numbers, random_board, random_move, with_sheet,
+  board, held, long_hold_sheet, long_sheet, numbers, random_board, random_move, well_spaced_sheet,
+  with_sheet,
 }
 import ./score
 import ./setup { Roster, Setup }
@@ -210,6 +211,13 @@ test "with any buffer, a long hold delays no car that could have gone round it" 
   slack = [0, 3, 999, -70][rng.below(4)]
   shift = with_long_holds(edit rng, free_cars, free_cars + idle_takts + 1, slack)
   expect followed(shift) == (0, if slack < 0 { free_cars } else { 0 }, idle_takts)
+}
+
+test "it doesn't spoil cars that are already well spaced" {
+  set_time_limit(120s)
+  (count, lanes, places) = each((60, 5, 4), (24, 5, 4), (200, 6, 6))
+  setup = with_sheet(well_spaced_sheet(count), lanes: lanes, places: places)
+  expect followed(opening.begin_shift(setup)) == (0, 0, 0)
 }
 
 test "its scores on the made-up shifts don't get worse" {

@@ -190,6 +190,19 @@ pub fn long_sheet(count: Size) -> Text {
     + List.filled_by(count, at => "{at + 1},paint,,{at + 1},1\n").join("")
 }
 
+// Paint cars that are all at the gate, and as close together as the usual limits allow. Car n is
+// due at n + 4.
+pub fn well_spaced_sheet(count: Size) -> Text {
+  gaps = [("sunroof", 3), ("tow bar", 4), ("hybrid", 5), ("leather", 2)]
+  var text = "car,place,options,due,ready\n"
+  for number in 1..=count {
+    options = gaps.filter(it => number % it.1 == 0).map(it => it.0).join("+")
+    text += "{number},paint,{options},{number + 4},1\n"
+  }
+
+  text
+}
+
 pub fn with_sheet(text: Str, lanes: Size = 3, places: Size = 2) -> Setup {
   Setup { lanes, places, sheet: sheet_reader.read(text, lanes, places) }
 }
