@@ -1,6 +1,6 @@
 import random { Rng }
 import ./alerts
-import ./cars { Car }
+import ./cars { Car, Option }
 import ./holds { Hold }
 import ./opening
 import ./orders
@@ -11,7 +11,9 @@ import ./samples {
 }
 import ./score
 import ./setup { Roster, Setup }
+import ./sheet { Row }
 import ./shift { Handover }
+import ./spacing
 import ./way_out
 
 fn planned(shift: Shift) -> List<Int> { advise(shift).releases.map(it => it.car.number) }
@@ -218,6 +220,46 @@ test "it doesn't spoil cars that are already well spaced" {
   (count, lanes, places) = each((60, 5, 4), (24, 5, 4), (200, 6, 6))
   setup = with_sheet(well_spaced_sheet(count), lanes: lanes, places: places)
   expect followed(opening.begin_shift(setup)) == (0, 0, 0)
+}
+
+// Sent cars and then paint cars, in an order that keeps the limits and has each car on time. Some
+// come together and some after a gap, so that many aren't announced until the shift is under way.
+fn good_order(edit rng: Rng, setup: Setup) -> List<Row> {
+  (demand, slack) = ([0.4, 0.8, 1.0][rng.below(3)], [0, 4, 30][rng.below(3)])
+  gap_chance = [0.0, 0.05, 0.3][rng.below(3)]
+  sent = rng.below(9)
+  var rows = List<Row>(), line = List<Car>(), ready = 1, takt = 0
+  for number in 1..=sent + rng.between(1, 120) {
+    options = Option.all.filter(
+      it => rng.chance(demand) and not spacing.is_full(line, it, setup.limits.of(it))
+    )
+    line.push(Car { number, options })
+    if number <= sent {
+      rows.push(Row { car: line[number - 1], place: :sent })
+      continue
+    }
+
+    if rng.chance(gap_chance) { ready += rng.between(1, 12) }
+    takt = max(takt + 1, ready)
+    rows.push(Row {
+      car: Car { number, options, ready, due: takt + rng.between(0, slack) },
+      place: :paint,
+    })
+  }
+
+  rows
+}
+
+test "from empty lanes, it does as well as no buffer whenever that has no breach and no late car" (
+  form: Setup,
+  seed: Int,
+) {
+  set_time_limit(120s)
+  var rng = random.new(seed)
+  setup = Setup { ..form, sheet: good_order(edit rng, form) }
+  unbuffered = score.of(rerun.without_buffer(setup, []))
+  expect unbuffered.breaches == 0 and unbuffered.late_cars == 0
+  expect followed(opening.begin_shift(setup)) == (0, 0, unbuffered.idle_takts)
 }
 
 test "its scores on the made-up shifts don't get worse" {
