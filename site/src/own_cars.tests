@@ -1,7 +1,9 @@
 // Working a shift from a sheet. The first sheet and its answers come from the ticket's cases.
 import test_tabs { BrowserTab, css, wait }
 import ./desk { lane, open_shift, release, repaint }
-import ./rules/samples { first_sheet, long_hold_sheet, long_sheet, until_stuck, with_sheet }
+import ./rules/samples {
+  first_sheet, long_hold_sheet, long_sheet, until_stuck, well_spaced_sheet, with_sheet,
+}
 
 with test_tabs
 
@@ -64,6 +66,19 @@ test "the adviser leaves a car at the gate when the only room is behind a timed 
   tab.click("Autoplay")
   wait(30s)
   expect tab.texts(css(".measure .yours dd")) == ["0", "0", "26"]
+}
+
+test "the adviser passes well-spaced cars through one at a time, and says why" {
+  set_time_limit(120s)
+  tab = open_shift(with_sheet(well_spaced_sheet(24), lanes: 5, places: 4))
+  expect tab.texts(css(".step b")) == ["Park 1 in lane A", "Release 1 from lane A"]
+  expect tab.texts(css(".planned b")) == ["1", "2", "3", "4", "5", "6"]
+  tab.click("Follow advice")
+  expect tab.texts(css(".step b")) == ["Don't park yet", "Release 1 from lane A"]
+  expect tab.texts(css(".step p"))[0] == "The cars are already in a good order."
+  tab.click("Autoplay")
+  wait(40s)
+  expect tab.texts(css(".measure dd")) == List<Text>.filled(9, "0")
 }
 
 test "the report's comparisons end an open hold when the controller lifted it" {

@@ -53,9 +53,41 @@ pub fn take_turn(edit shift: Shift) -> ignorable Bool {
   true
 }
 
-// A beam search. In each takt it parks all that it should, and then releases or waits.
 fn best_plan(shift: Shift) -> Plan {
-  var beam: List<Plan> = [Plan { shift: outlook.nearby(shift) }]
+  seen = outlook.nearby(shift)
+  straight_through(seen) else search(seen)
+}
+
+// Passes the cars through one lane in the order that they come, if that does no harm to any that's
+// in view. Another order might look as good, and then clash with the cars that can't be seen yet.
+fn straight_through(take shift: Shift) -> Plan? {
+  if shift.lanes.count(lane => not lane.is_empty()) > 1 { return none }
+
+  var plan = Plan { shift }
+  end = shift.takt + takts_ahead
+  while not shift.is_over() {
+    var move: Move = if shift.must_wait() { :wait } else { :park(0) }
+    if shift.lanes.find_where(lane => not lane.is_empty()) is some(at) {
+      car = shift.lanes[at].cars()[0]
+      if shift.is_held(car) or car.lateness(shift.takt) > 0 { return none }
+      if not shift.breaches(car).is_empty() { return none }
+      move = :release(at, [])
+    }
+
+    if shift.takt < end {
+      make(move, edit plan.shift)
+      plan.moves.push(move)
+    }
+
+    make(move, edit shift)
+  }
+
+  plan
+}
+
+// A beam search. In each takt it parks all that it should, and then releases or waits.
+fn search(shift: Shift) -> Plan {
+  var beam: List<Plan> = [Plan { shift }]
   for _ in 0..takts_ahead {
     while beam.any(plan => not parks(plan.shift).is_empty()) {
       beam = extend(beam, shift.takt, parks)

@@ -25,7 +25,11 @@ pub fn for_not_parking(shift: Shift) -> Text {
     return "The only room is behind an open hold."
   }
 
-  "The only room is behind a held car."
+  if with_room.all(lane => lane.cars().any(car => shift.is_held(car))) {
+    return "The only room is behind a held car."
+  }
+
+  "The cars are already in a good order."
 }
 
 pub fn for_release(shift: Shift, release: Release) -> Text {
