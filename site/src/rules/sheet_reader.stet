@@ -12,7 +12,9 @@ pub data Faulty { faults: List<Fault> }
 pub fn read(text: Str, lanes: Size, places: Size) -> List<Row> {
   // A sheet is taken whole or not at all: no record is left out, and no fault is passed over.
   claim if succeeds {
-    any records.split(_, early) returned split { early.is_empty() and result.size == split.size }
+    any records.split(given, early) returned split {
+      given == text and early.is_empty() and result.size == split.size
+    }
   }
 
   claim if succeeds { Reader.report never called }
