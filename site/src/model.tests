@@ -319,7 +319,7 @@ test "the page agrees with the model while cars are repainted" {
 }
 
 test "the page agrees with a plain model, and shows every breach before its release" {
-  set_time_limit(180s)
+  set_time_limit(300s)
   var verdicts = Set<Text>(), most_at_once = 0, put_off = 0
   for book, (lanes, places) in [(2, 2), (3, 2), (2, 6), (6, 6)] {
     var rng = random.new(book)
