@@ -1,11 +1,8 @@
 import test_tabs { BrowserTab, css, open_tab, wait }
-import ./desk { lane, open_shift, release }
+import ./desk { lane, open_shift, release, score }
 import ./rules/setup { Setup }
 
 with test_tabs
-
-// The takt, the cars sent, the breaches and the late cars.
-fn score(tab: BrowserTab) -> List<Text> { tab.texts(css("header dd")) }
 
 test "the score counts each limit that's breached, and each car that's sent late" {
   tab = open_tab("/")

@@ -28,6 +28,28 @@ pub fn lane(tab: BrowserTab, letter: Str) -> Text {
   tab.texts(css("#lane-{letter} .track .tag b")).join(" ")
 }
 
+// The takt, the cars sent, the breaches and the late cars, as the top bar shows them.
+pub fn score(tab: BrowserTab) -> List<Text> { tab.texts(css("header dd")) }
+
+// The breaches, late cars and takts standing still that the report gives under this label.
+pub fn report(tab: BrowserTab, label: Str) -> List<Text> {
+  (labels, counts) = (tab.texts(css(".measure dt")), tab.texts(css(".measure dd")))
+  var found = List<Text>()
+  for at, count in counts {
+    if labels[at] == label { found.push(count) }
+  }
+
+  found
+}
+
+// Copies the board's sheet from Hand over, and closes that again.
+pub fn handover(tab: BrowserTab) -> Text {
+  tab.click("Hand over")
+  tab.click("Copy sheet")
+  tab.click("Close")
+  tab.copied() else panic("nothing was copied")
+}
+
 pub fn toasts_say(tab: BrowserTab, words: Str) -> Bool { tab.has_text(css(".toasts"), words) }
 
 pub fn release(tab: BrowserTab, letters: Str) {

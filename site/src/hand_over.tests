@@ -1,11 +1,9 @@
 // Passing a shift on. The sheets and the answers come from the ticket's cases.
 import test_tabs { BrowserTab, css, open_tab, wait }
-import ./desk { lane, open_shift, release, start_sheet }
+import ./desk { handover, lane, open_shift, release, score, start_sheet }
 import ./rules/samples { first_sheet, second_sheet, until_stuck, with_sheet }
 
 with test_tabs
-
-fn score(tab: BrowserTab) -> List<Text> { tab.texts(css("header dd")) }
 
 fn download(tab: BrowserTab, button: Str) -> Text {
   tab.click(button)
@@ -19,11 +17,10 @@ test "a handover can be copied or downloaded, and starting it carries on from th
   tab.click("Park in lane C")
   release(tab, "A")
   tab.click("Release 611 anyway")
+  expect handover(tab) == second_sheet
   tab.click("Hand over")
   expect tab.has_text(css("dialog"), `621,B,tow bar+leather,4,,open,"axle, rear",blue`)
   expect download(tab, "Download sheet") == second_sheet
-  tab.click("Copy sheet")
-  expect tab.copied() == second_sheet
   tab.click("Close")
 
   start_sheet(tab, second_sheet)

@@ -2,7 +2,7 @@
 // The model takes its opening board from the rules, and shares nothing else with them.
 import random { Rng }
 import test_tabs { BrowserTab, css }
-import ./desk { open_shift }
+import ./desk { open_shift, score }
 import ./rules/cars { Car, Option }
 import ./rules/holds { Hold }
 import ./rules/opening
@@ -234,8 +234,8 @@ fn Model.expect_shown(self, tab: BrowserTab) {
 
   expect tab.is_visible("A hold has to be lifted.") == @needs_lift()
 
-  score = tab.texts(css("header dd"))
-  expect (score[0], score[2]) == ("{@takt}", "{@breaches}")
+  shown = score(tab)
+  expect (shown[0], shown[2]) == ("{@takt}", "{@breaches}")
 }
 
 fn Model.step(

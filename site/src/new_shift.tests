@@ -1,5 +1,5 @@
 import test_tabs { css, open_tab }
-import ./desk { lane, release, start_sheet }
+import ./desk { lane, release, score, start_sheet }
 import ./rules/samples { first_sheet, flawed_sheet, long_sheet }
 
 with test_tabs
@@ -15,7 +15,7 @@ test "a new shift has the chosen cars, buffer and limits" {
   tab.click("Start shift")
 
   expect tab.is_visible("Night shift, order book 2")
-  expect tab.texts(css("header dd"))[1] == "0 of 48"
+  expect score(tab)[1] == "0 of 48"
   expect tab.count(css(".lane")) == 3 and tab.count(css(".track .car")) == 10
   expect tab.texts(css(".station .limit")) == ["2 in 3", "1 in 4", "1 in 1", "1 in 2"]
 }
@@ -133,7 +133,7 @@ test "made-up cars can be chosen again after our own" {
   expect tab.is_checked("Our own cars") and tab.value("Sheet") == ""
   tab.click("Early shift")
   tab.click("Start shift")
-  expect tab.is_visible("Early shift, order book 2") and tab.texts(css("header dd"))[1] == "0 of 24"
+  expect tab.is_visible("Early shift, order book 2") and score(tab)[1] == "0 of 24"
 }
 
 test "the keyboard can leave the sheet without closing the form" {

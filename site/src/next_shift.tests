@@ -1,6 +1,6 @@
 // Opening a file in the form, once Next shift has filled in the cars that were just sent.
 import test_tabs { BrowserTab, css }
-import ./desk { lane, open_shift, release }
+import ./desk { lane, open_shift, release, score }
 import ./rules/samples { with_sheet }
 
 with test_tabs
@@ -27,7 +27,7 @@ test "a file goes beneath the sent cars, and a second file replaces only the fir
   open_file(tab, "second.csv", headings + "2,A,sunroof,5")
   expect not tab.is_visible(replaced)
   tab.click("Start shift")
-  expect tab.texts(css(".sent b")) == ["1"] and tab.texts(css("header dd"))[1] == "0 of 1"
+  expect tab.texts(css(".sent b")) == ["1"] and score(tab)[1] == "0 of 1"
   expect lane(tab, "A") == "2" and lane(tab, "B") == ""
   expect tab.has_text(css("#verdict-A"), "Breaches")
 
@@ -76,5 +76,5 @@ test "whatever files are opened, the last shift's cars start on the line unless 
   if parked is none { tab.type("Sheet", tab.value("Sheet") + "2,A,,5") }
   tab.click("Start shift")
   expect tab.texts(css(".sent b")) == line and lane(tab, "A") == (parked else "2")
-  expect tab.texts(css("header dd"))[1] == "0 of 1"
+  expect score(tab)[1] == "0 of 1"
 }

@@ -1,6 +1,6 @@
 // Holds that last until they're lifted.
 import test_tabs { css, open_tab, wait }
-import ./desk { lane, open_shift, release }
+import ./desk { handover, lane, open_shift, release, report, score }
 import ./rules/samples { with_sheet }
 import ./rules/setup { Setup }
 
@@ -31,7 +31,7 @@ test "autoplay stops when only a lift could move a car, and the page says so" {
   tab.click("Autoplay")
   wait(20s)
   expect tab.is_visible(stuck) and tab.is_visible("Autoplay")
-  expect tab.texts(css("header dd"))[..2] == ["2", "0 of 24"]
+  expect score(tab)[..2] == ["2", "0 of 24"]
   expect tab.texts(css(".step p"))
     == ["The next car comes in the next takt.", "A hold has to be lifted first."]
 
@@ -39,7 +39,7 @@ test "autoplay stops when only a lift could move a car, and the page says so" {
   tab.click("Wait a takt")
   tab.click("Lift the hold on 112")
   wait(5s)
-  expect not tab.is_visible(stuck) and tab.texts(css("header dd"))[..2] == ["3", "0 of 24"]
+  expect not tab.is_visible(stuck) and score(tab)[..2] == ["3", "0 of 24"]
 }
 
 test "a timed hold can be made open, and the car keeps its part until one lift frees it" {
@@ -49,19 +49,16 @@ test "a timed hold can be made open, and the car keeps its part until one lift f
   tab.click("Hold it until it's lifted")
   for _ in 0..3 { tab.click("Wait a takt") }
   tab.reload()
-  expect tab.texts(css("header dd"))[0] == "4"
+  expect score(tab)[0] == "4"
   expect tab.texts(css("#held p")) == ["1 in lane A is held for axle until it's lifted."]
 
   tab.click(css("#car-1"))
   expect tab.texts(css(".details button")) == ["The parts have come", "Repaint it"]
   tab.press("escape")
-  tab.click("Hand over")
-  tab.click("Copy sheet")
-  expect tab.copied()?.lines().last() == "1,A,,2,,open,axle,silver"
-  tab.click("Close")
+  expect handover(tab).lines().last() == "1,A,,2,,open,axle,silver"
 
   tab.click("Lift the hold on 1")
   release(tab, "A")
-  expect tab.texts(css(".measure .yours dd")) == ["0", "0", "3"]
+  expect report(tab, "You") == ["0", "0", "3"]
   expect tab.is_visible("You changed holds by hand, so the comparison is rough.")
 }

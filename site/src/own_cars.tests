@@ -1,13 +1,11 @@
 // Working a shift from a sheet. The first sheet and its answers come from the ticket's cases.
 import test_tabs { BrowserTab, css, wait }
-import ./desk { lane, open_shift, release, repaint }
+import ./desk { handover, lane, open_shift, release, repaint, report, score }
 import ./rules/samples {
   first_sheet, long_hold_sheet, long_sheet, until_stuck, well_spaced_sheet, with_sheet,
 }
 
 with test_tabs
-
-fn score(tab: BrowserTab) -> List<Text> { tab.texts(css("header dd")) }
 
 test "a sheet's cars, holds and line are on the board" {
   tab = open_shift(with_sheet(first_sheet))
@@ -65,7 +63,7 @@ test "the adviser leaves a car at the gate when the only room is behind a timed 
   expect tab.texts(css(".step p"))[0] == "The only room is behind a held car."
   tab.click("Autoplay")
   wait(30s)
-  expect tab.texts(css(".measure .yours dd")) == ["0", "0", "26"]
+  expect report(tab, "You") == ["0", "0", "26"]
 }
 
 test "the adviser passes well-spaced cars through one at a time, and says why" {
@@ -92,9 +90,9 @@ test "the report's comparisons end an open hold when the controller lifted it" {
   release(tab, "B B")
   wait(1s)
   expect tab.is_visible("8 cars built, with 1 breach")
-  expect tab.texts(css(".measure .yours dd")) == ["1", "3", "0"]
-  expect tab.texts(css(".measure .by-adviser dd")) == ["1", "3", "0"]
-  expect tab.texts(css(".measure div:last-child > dd")) == ["1", "7", "4"]
+  expect report(tab, "You") == ["1", "3", "0"]
+  expect report(tab, "Adviser") == ["1", "3", "0"]
+  expect report(tab, "No buffer") == ["1", "7", "4"]
   expect tab.count(css(".report hgroup p")) == 1  // It isn't called rough.
 
   tab.click("Work it again")
@@ -115,8 +113,6 @@ test "a repainted car goes to the back of 600, and the handover still has them a
   tab = open_shift(with_sheet(long_sheet(600), lanes: 5, places: 4), [:park(0)])
   repaint(tab, 1)
   expect tab.is_visible("599 at the gate, 1 still in paint") and score(tab)[1] == "0 of 600"
-  tab.click("Hand over")
-  tab.click("Copy sheet")
-  rows = (tab.copied() else panic("nothing was copied")).lines()
+  rows = handover(tab).lines()
   expect rows.size == 601 and rows[600] == "1,paint,,1,7,,,silver"
 }

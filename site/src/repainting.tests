@@ -1,7 +1,7 @@
 // Sending a parked car back to the paint shop. The sheets and the answers come from the ticket's
 // cases, down to the test of a car that's behind another.
 import test_tabs { BrowserTab, css, open_tab, wait }
-import ./desk { lane, open_shift, release, repaint, start_sheet }
+import ./desk { handover, lane, open_shift, release, repaint, report, score, start_sheet }
 import ./rules/samples { flawed_sheet, with_sheet }
 
 with test_tabs
@@ -20,19 +20,10 @@ const handed_over = """
 
   """
 
-fn score(tab: BrowserTab) -> List<Text> { tab.texts(css("header dd")) }
-
 fn queue(tab: BrowserTab) -> Text { tab.texts(css(".queue .tag b")).join(" ") }
 
 fn board(tab: BrowserTab) -> List<Text> {
-  tab.texts(css(".track .car, .paint-shop header, .queue .car, .assembly .station, header dd"))
-}
-
-fn handover(tab: BrowserTab) -> Text {
-  tab.click("Hand over")
-  tab.click("Copy sheet")
-  tab.click("Close")
-  tab.copied() else panic("nothing was copied")
+  score(tab) + tab.texts(css(".track .car, .paint-shop header, .queue .car, .assembly .station"))
 }
 
 test "a repaint takes no takt, and is undone, redone, reloaded and shared like any move" {
@@ -85,13 +76,13 @@ test "a repainted car falls overdue, comes back, and is sent once" {
 
   wait(1s)
   expect tab.is_visible("6 cars built, with 0 breaches")
-  expect tab.texts(css(".measure .yours dd")) == ["0", "1", "3"]
+  expect report(tab, "You") == ["0", "1", "3"]
   expect tab.texts(css(".report hgroup p"))[1..] == [rough]
   expect tab.texts(css(".log tbody td:nth-child(2)")) == ["612", "621", "701", "702", "611", "703"]
   expect tab.texts(css(".log tbody tr:nth-child(5) td")) == ["8", "611", "B", "Sunroof", "", "5"]
 
   // With no buffer and no repaint, 611 goes first and 621 is the second sunroof in three.
-  expect tab.texts(css(".measure div:last-child > dd")) == ["1", "0", "2"]
+  expect report(tab, "No buffer") == ["1", "0", "2"]
 }
 
 test "a made-up car can be repainted" {
@@ -122,8 +113,8 @@ test "a shift's only car can be repainted twice, and autoplay then sends it" {
   wait(10s)
   expect tab.texts(css(".log tbody td:first-child")) == ["13"]
   expect tab.is_visible("1 car built, with 0 breaches") and tab.is_visible(rough)
-  expect tab.texts(css(".measure .yours dd")) == ["0", "1", "12"]
-  expect tab.texts(css(".measure .by-adviser dd")) == ["0", "0", "0"]
+  expect report(tab, "You") == ["0", "1", "12"]
+  expect report(tab, "Adviser") == ["0", "0", "0"]
 }
 
 test "a car that's behind another can't be repainted until it's at the front" {

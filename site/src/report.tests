@@ -1,5 +1,5 @@
 import test_tabs { BrowserTab, css, wait }
-import ./desk { lane, open_shift }
+import ./desk { lane, open_shift, score }
 import ./rules/adviser
 import ./rules/shift { Release }
 import ./rules/moves { Move }
@@ -86,7 +86,7 @@ test "autoplay works a whole shift, and matches the adviser" {
   tab.click("Next shift")
   tab.click("Start shift")
   wait(5s)
-  expect tab.texts(css("header dd"))[1] == "0 of 24"
+  expect score(tab)[1] == "0 of 24"
 }
 
 test "autoplay stops when the shift ends, even if the last car was sent by hand" {
@@ -97,5 +97,5 @@ test "autoplay stops when the shift ends, even if the last car was sent by hand"
   tab.click("Release from lane A")
   tab.click("Work it again")
   wait(5s)
-  expect tab.texts(css("header dd"))[1] == "0 of 24"
+  expect score(tab)[1] == "0 of 24"
 }

@@ -1,7 +1,7 @@
 // Several tabs share the one saved shift.
 import json
 import test_tabs { BrowserTab, css, open_tab, wait }
-import ./desk { lane, open_shift, release, toasts_say }
+import ./desk { lane, open_shift, release, score, toasts_say }
 import ./rules/moves { Logbook }
 import ./rules/setup { Setup }
 
@@ -89,7 +89,7 @@ test "autoplay in a forgotten tab doesn't work a shift that's begun in another" 
   tab = open_tab("/")
   make(tab, :begin)
   wait(5s)
-  expect tab.texts(css("header dd"))[1] == "0 of 24"
+  expect score(tab)[1] == "0 of 24"
   tab.click("Undo")
   expect lane(tab, "B") == "109 122 123"
 }
