@@ -1,5 +1,6 @@
-import test_tabs { BrowserTab, css, open_tab }
-import ./desk { lane, open_shift, release }
+import test_tabs { BrowserTab, css, open_tab, wait }
+import ./desk { lane, open_shift, release, report, score }
+import ./rules/samples { long_hold_sheet, well_spaced_sheet, with_sheet }
 import ./rules/setup { Setup }
 
 with test_tabs
@@ -88,4 +89,42 @@ test "a breach that can only be put off isn't simply called avoidable" {
   expect tab.texts(css("dialog h2")) == ["This breach can be avoided for now"]
   expect tab.texts(css("dialog .ahead"))
     == ["But as things stand, one of the next 4 cars has to go over a limit."]
+}
+
+test "the adviser says why it leaves a car at the gate" {
+  rows = "car,place,options,due,held\n1,A,,1,open\n2,B,,1\n3,B,,2\n4,paint,,3"
+  tab = open_shift(with_sheet(rows, lanes: 2))
+  expect tab.texts(css(".step b")) == ["Don't park yet", "Release 2 from lane B"]
+  expect tab.texts(css(".step p"))[0] == "The only room is behind an open hold."
+}
+
+test "the adviser leaves a car at the gate when the only room is behind a timed hold" {
+  tab = open_shift(with_sheet(long_hold_sheet, lanes: 2))
+  expect tab.texts(css(".step b")) == ["Don't park yet", "Release 2 from lane B"]
+  expect tab.texts(css(".step p"))[0] == "The only room is behind a held car."
+  tab.click("Autoplay")
+  wait(30s)
+  expect report(tab, "You") == ["0", "0", "26"]
+}
+
+test "the adviser passes well-spaced cars through one at a time, and says why" {
+  set_time_limit(120s)
+  tab = open_shift(with_sheet(well_spaced_sheet(24), lanes: 5, places: 4))
+  expect tab.texts(css(".step b")) == ["Park 1 in lane A", "Release 1 from lane A"]
+  expect tab.texts(css(".planned b")) == ["1", "2", "3", "4", "5", "6"]
+  tab.click("Follow advice")
+  expect tab.texts(css(".step b")) == ["Don't park yet", "Release 1 from lane A"]
+  expect tab.texts(css(".step p"))[0] == "The cars are already in a good order."
+  tab.click("Autoplay")
+  wait(40s)
+  expect tab.texts(css(".measure dd")) == List<Text>.filled(9, "0")
+}
+
+test "autoplay waits for a car that hasn't been announced" {
+  tab = open_shift(with_sheet("car,place,options,due,ready\n1,paint,,12,10\n2,paint,,99,99"))
+  expect tab.texts(css(".step p"))
+    == ["The next car comes in takt 10.", "The line will have to wait a takt."]
+  tab.click("Autoplay")
+  wait(7500ms)
+  expect score(tab) == ["11", "1 of 2", "0", "0"]
 }

@@ -32,25 +32,6 @@ test "a finger can drag a car into a phone's upright lane" {
   expect lane(tab, "D") == "110 116 123"
 }
 
-test "a shift can be worked in a browser that can't save it" {
-  tab = open_tab("/")
-  tab.set_storage_full(true)
-  release(tab, "B B")
-  expect lane(tab, "B") == "122"
-}
-
-test "the moves that couldn't be saved are saved with the next one that can" {
-  tab = open_tab("/")
-  release(tab, "B")
-  tab.set_storage_full(true)
-  release(tab, "E E")
-  tab.click("Undo")
-  tab.set_storage_full(false)
-  release(tab, "B")
-  tab.reload()
-  expect lane(tab, "B") == "122" and lane(tab, "E") == "117"
-}
-
 test "clicking about at random breaks nothing" {
   set_time_limit(120s)
   tab = open_shift(Setup { lanes: 3, places: 2 })

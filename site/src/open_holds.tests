@@ -1,7 +1,7 @@
 // Holds that last until they're lifted.
 import test_tabs { css, open_tab, wait }
 import ./desk { handover, lane, open_shift, release, report, score }
-import ./rules/samples { with_sheet }
+import ./rules/samples { first_sheet, with_sheet }
 import ./rules/setup { Setup }
 
 with test_tabs
@@ -23,6 +23,23 @@ test "a parked car can be held until its hold is lifted" {
   tab.click("The parts have come")
   release(tab, "B")
   expect lane(tab, "B") == "109 122"
+}
+
+test "a car on an open hold in the paint shop can be parked, and stays held" {
+  set_time_limit(120s)
+  tab = open_shift(with_sheet(first_sheet.replace("leather,6,,", "leather,6,,open")))
+  expect tab.is_visible("701 in the paint shop is held for parts until it's lifted.")
+  tab.click("Park in lane C")
+  release(tab, "A")
+  tab.click("Release 611 anyway")
+  tab.click("Autoplay")
+  wait(20s)
+  expect lane(tab, "C") == "701"
+
+  for _ in 0..20 { tab.click("Wait a takt") }
+  release(tab, "C")
+  expect lane(tab, "C") == "701" and tab.is_disabled("Release from lane C")
+  expect score(tab)[..2] == ["26", "5 of 8"]
 }
 
 test "autoplay stops when only a lift could move a car, and the page says so" {

@@ -60,9 +60,3 @@ test "a drag that's canceled, or ends outside the lanes, parks nothing" {
   expect not tab.is_visible(css(".carried"))
   expect tab.is_visible("1 at the gate, 11 still in paint")
 }
-
-test "a saved shift that breaks the rules is set aside" {
-  tab = open_shift(Setup {}, [:park(2), :release(0, [])])
-  expect lane(tab, "A") == "108 115 125" and lane(tab, "C") == "113 111"
-  expect toasts_say(tab, "The saved shift couldn't be read, so it has been set aside.")
-}

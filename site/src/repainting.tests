@@ -2,7 +2,7 @@
 // cases, down to the test of a car that's behind another.
 import test_tabs { BrowserTab, css, open_tab, wait }
 import ./desk { handover, lane, open_shift, release, repaint, report, score, start_sheet }
-import ./rules/samples { flawed_sheet, with_sheet }
+import ./rules/samples { flawed_sheet, long_sheet, with_sheet }
 
 with test_tabs
 
@@ -153,4 +153,13 @@ test "a repaint that was undone doesn't make the comparison rough" {
   tab.click("Undo")
   release(tab, "A")
   expect tab.is_visible("Shift over") and not tab.is_visible(rough)
+}
+
+test "a repainted car goes to the back of 600, and the handover still has them all" {
+  set_time_limit(180s)
+  tab = open_shift(with_sheet(long_sheet(600), lanes: 5, places: 4), [:park(0)])
+  repaint(tab, 1)
+  expect tab.is_visible("599 at the gate, 1 still in paint") and score(tab)[1] == "0 of 600"
+  rows = handover(tab).lines()
+  expect rows.size == 601 and rows[600] == "1,paint,,1,7,,,silver"
 }

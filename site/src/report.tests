@@ -1,9 +1,10 @@
 import test_tabs { BrowserTab, css, wait }
-import ./desk { lane, open_shift, score }
+import ./desk { lane, open_shift, release, report, score }
 import ./rules/adviser
 import ./rules/shift { Release }
 import ./rules/moves { Move }
 import ./rules/orders
+import ./rules/samples { first_sheet, until_stuck, with_sheet }
 import ./rules/setup { Setup }
 
 with test_tabs
@@ -63,6 +64,26 @@ test "the report compares a shift with the adviser's, and with no buffer" {
 
   tab.click("Work it again")
   expect lane(tab, "A") == "108 115 125"
+}
+
+test "the report's comparisons end an open hold when the controller lifted it" {
+  tab = open_shift(with_sheet(first_sheet), until_stuck)
+  tab.click("Autoplay")
+  wait(5s)
+  tab.reload()
+  expect tab.is_visible("A hold has to be lifted.") and score(tab)[..2] == ["7", "6 of 8"]
+
+  tab.click("Lift the hold on 621")
+  release(tab, "B B")
+  wait(1s)
+  expect tab.is_visible("8 cars built, with 1 breach")
+  expect report(tab, "You") == ["1", "3", "0"]
+  expect report(tab, "Adviser") == ["1", "3", "0"]
+  expect report(tab, "No buffer") == ["1", "7", "4"]
+  expect tab.count(css(".report hgroup p")) == 1  // It isn't called rough.
+
+  tab.click("Work it again")
+  expect lane(tab, "B") == "621 622" and tab.is_disabled("Release from lane B")
 }
 
 test "the log shows that a lane's cars left in the order that they entered" {

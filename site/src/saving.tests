@@ -1,10 +1,36 @@
-// What becomes of a saved shift that the page can't read.
+// What becomes of a shift that can't be saved, or that the page can't read back.
 import test_tabs { open_tab }
-import ./desk { lane, release, toasts_say }
+import ./desk { lane, open_shift, release, toasts_say }
+import ./rules/setup { Setup }
 
 with test_tabs
 
 const apology = "The saved shift couldn't be read, so it has been set aside."
+
+test "a shift can be worked in a browser that can't save it" {
+  tab = open_tab("/")
+  tab.set_storage_full(true)
+  release(tab, "B B")
+  expect lane(tab, "B") == "122"
+}
+
+test "the moves that couldn't be saved are saved with the next one that can" {
+  tab = open_tab("/")
+  release(tab, "B")
+  tab.set_storage_full(true)
+  release(tab, "E E")
+  tab.click("Undo")
+  tab.set_storage_full(false)
+  release(tab, "B")
+  tab.reload()
+  expect lane(tab, "B") == "122" and lane(tab, "E") == "117"
+}
+
+test "a saved shift that breaks the rules is set aside" {
+  tab = open_shift(Setup {}, [:park(2), :release(0, [])])
+  expect lane(tab, "A") == "108 115 125" and lane(tab, "C") == "113 111"
+  expect toasts_say(tab, apology)
+}
 
 test "any shift that can't be read is reported and kept, on opening or when another tab saves it" {
   set_time_limit(120s)
