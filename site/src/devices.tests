@@ -2,7 +2,7 @@ import test_tabs { BrowserTab, becomes_true, css, open_blank_tab, open_tab }
 import ./desk { lane, open_shift, release }
 import ./rules/moves { Move }
 import ./rules/orders
-import ./rules/samples { first_sheet, with_sheet }
+import ./rules/samples { every_column_sheet, with_sheet }
 import ./rules/setup { Setup }
 import ./rules/spacing { Limit, Limits }
 
@@ -130,7 +130,7 @@ test "the longest numbers and parts that a sheet can have stay in their places" 
 
 test "in a short window, the form opens at its top after our own cars, and a refusal is in sight" {
   set_time_limit(120s)
-  tab = open_shift(with_sheet(first_sheet))
+  tab = open_shift(with_sheet(every_column_sheet))
   tab.resize(568, 320)
   tab.click("New shift")
   expect tab.bounding_box(css("dialog h2")).y >= tab.bounding_box(css("dialog")).y

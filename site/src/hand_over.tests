@@ -1,7 +1,7 @@
-// Passing a shift on. The sheets and the answers come from the ticket's cases.
+// Passing a shift on.
 import test_tabs { BrowserTab, css, open_tab, wait }
 import ./desk { handover, lane, open_shift, release, score, start_sheet }
-import ./rules/samples { first_sheet, second_sheet, until_stuck, with_sheet }
+import ./rules/samples { every_column_sheet, takt_2_handover, until_stuck, with_sheet }
 
 with test_tabs
 
@@ -13,17 +13,17 @@ fn download(tab: BrowserTab, button: Str) -> Text {
 test "a handover can be copied or downloaded, and starting it carries on from the same board" {
   set_time_limit(120s)
   tab = open_tab("/")
-  start_sheet(tab, first_sheet)
+  start_sheet(tab, every_column_sheet)
   tab.click("Park in lane C")
   release(tab, "A")
   tab.click("Release 611 anyway")
-  expect handover(tab) == second_sheet
+  expect handover(tab) == takt_2_handover
   tab.click("Hand over")
   expect tab.has_text(css("dialog"), `621,B,tow bar+leather,4,,open,"axle, rear",blue`)
-  expect download(tab, "Download sheet") == second_sheet
+  expect download(tab, "Download sheet") == takt_2_handover
   tab.click("Close")
 
-  start_sheet(tab, second_sheet)
+  start_sheet(tab, takt_2_handover)
   expect score(tab)[..2] == ["1", "0 of 7"]
   expect tab.texts(css("#overdue li")) == ["612 in lane A 2 late"]
   expect tab.is_visible("631 in lane C has no seats until takt 2.")
@@ -36,7 +36,7 @@ test "a handover can be copied or downloaded, and starting it carries on from th
 test "the releases are downloaded in order, and the next shift follows on from the same line" {
   set_time_limit(120s)
   moves = until_stuck + [:lift_hold(621), :release(1, []), :release(1, [])]
-  tab = open_shift(with_sheet(first_sheet), moves)
+  tab = open_shift(with_sheet(every_column_sheet), moves)
   tab.click("Hand over")
   expect download(tab, "Download releases").lines() == [
     tab.texts(css(".log th")).join(","),

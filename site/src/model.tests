@@ -6,7 +6,7 @@ import ./desk { open_shift, score }
 import ./rules/cars { Car, Option }
 import ./rules/holds { Hold }
 import ./rules/opening
-import ./rules/samples { first_sheet, random_limit, with_sheet }
+import ./rules/samples { every_column_sheet, random_limit, with_sheet }
 import ./rules/setup { Setup }
 import ./rules/spacing { Limit, Limits }
 
@@ -259,7 +259,7 @@ fn Model.step(
 
 test "the page agrees with the model on a sheet's cars, until a hold has to be lifted and beyond" {
   set_time_limit(180s)
-  setup = with_sheet(first_sheet)
+  setup = with_sheet(every_column_sheet)
   var model = Model(setup), rng = random.new(1), verdicts = Set<Text>(), was_stuck = false
   tab = open_shift(setup)
   for _ in 0..70 {

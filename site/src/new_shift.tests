@@ -1,6 +1,6 @@
 import test_tabs { css, open_tab }
 import ./desk { lane, release, score, start_sheet }
-import ./rules/samples { first_sheet, flawed_sheet, long_sheet }
+import ./rules/samples { every_column_sheet, two_sunroofs_sheet, long_sheet }
 
 with test_tabs
 
@@ -65,7 +65,7 @@ test "a pasted sheet starts a shift with the form's buffer and limits, in every 
   tab.click("Our own cars")
   tab.type("Lanes", "4")
   tab.type("Sunroof: most cars", "2")
-  tab.type("Sheet", first_sheet.replace(",", "\t"))
+  tab.type("Sheet", every_column_sheet.replace(",", "\t"))
   tab.click("Start shift")
 
   for it in [tab, other] {
@@ -79,7 +79,7 @@ test "a faulty sheet starts nothing, and keeps its text beside the list of fault
   tab = open_tab("/")
   release(tab, "B")
   saved = tab.stored(:local, "shift")
-  text = first_sheet
+  text = every_column_sheet
     .replace("612", "611")
     .replace("631,C", "631,D")
     .replace("702,paint,", "702,paint,sunrof")
@@ -102,11 +102,11 @@ test "a faulty sheet starts nothing, and keeps its text beside the list of fault
 test "a row that's a comma short is refused if it puts an open hold under ready" {
   set_time_limit(120s)
   tab = open_tab("/")
-  start_sheet(tab, flawed_sheet.replace("621,B,sunroof,4,,,,blue", "621,B,sunroof,4,open"))
+  start_sheet(tab, two_sunroofs_sheet.replace("621,B,sunroof,4,,,,blue", "621,B,sunroof,4,open"))
   expect tab.texts(css(".faults li"))
     == [`Line 5: The ready column is "open", and has to be a whole number or blank.`]
 
-  tab.type("Sheet", flawed_sheet.replace("621,B,sunroof,4,,,,blue", "621,B,sunroof,4,3"))
+  tab.type("Sheet", two_sunroofs_sheet.replace("621,B,sunroof,4,,,,blue", "621,B,sunroof,4,3"))
   tab.click("Start shift")
   expect lane(tab, "B") == "621" and tab.count(css(".car.held")) == 0
 }
@@ -116,7 +116,10 @@ test "a sheet can be opened from a file, if that's text" {
   tab = open_tab("/")
   tab.click("New shift")
   tab.click("Our own cars")
-  tab.add_file("cars.csv", "text/csv", concat(["\u{feff}", first_sheet.replace("\n", "\r\n")]))
+  tab.add_file("cars.csv", "text/csv", concat([
+    "\u{feff}",
+    every_column_sheet.replace("\n", "\r\n"),
+  ]))
   tab.add_file("cars.xlsx", "application/zip", [0x50, 0x4b, 0xff, 0xfe])
   tab.type(css("input[type=file]"), "cars.csv")
   tab.type(css("input[type=file]"), "cars.xlsx")
@@ -128,7 +131,7 @@ test "a sheet can be opened from a file, if that's text" {
 test "made-up cars can be chosen again after our own" {
   set_time_limit(120s)
   tab = open_tab("/")
-  start_sheet(tab, first_sheet)
+  start_sheet(tab, every_column_sheet)
   tab.click("New shift")
   expect tab.is_checked("Our own cars") and tab.value("Sheet") == ""
   tab.click("Early shift")

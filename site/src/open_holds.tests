@@ -1,7 +1,7 @@
 // Holds that last until they're lifted.
 import test_tabs { css, open_tab, wait }
 import ./desk { handover, lane, open_shift, release, report, score }
-import ./rules/samples { first_sheet, with_sheet }
+import ./rules/samples { every_column_sheet, with_sheet }
 import ./rules/setup { Setup }
 
 with test_tabs
@@ -27,7 +27,7 @@ test "a parked car can be held until its hold is lifted" {
 
 test "a car on an open hold in the paint shop can be parked, and stays held" {
   set_time_limit(120s)
-  tab = open_shift(with_sheet(first_sheet.replace("leather,6,,", "leather,6,,open")))
+  tab = open_shift(with_sheet(every_column_sheet.replace("leather,6,,", "leather,6,,open")))
   expect tab.is_visible("701 in the paint shop is held for parts until it's lifted.")
   tab.click("Park in lane C")
   release(tab, "A")

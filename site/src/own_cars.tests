@@ -1,12 +1,12 @@
 // Working a shift from a sheet.
 import test_tabs { css }
 import ./desk { lane, open_shift, release, score }
-import ./rules/samples { first_sheet, long_sheet, with_sheet }
+import ./rules/samples { every_column_sheet, long_sheet, with_sheet }
 
 with test_tabs
 
 test "a sheet's cars, holds and line are on the board" {
-  tab = open_shift(with_sheet(first_sheet))
+  tab = open_shift(with_sheet(every_column_sheet))
   expect tab.is_visible("Our own cars") and score(tab)[..2] == ["1", "0 of 8"]
   expect ["A", "B", "C"].map(it => lane(tab, it)) == ["611 612", "621 622", "631"]
   expect tab.texts(css(".arriving b")) == ["701"] and tab.texts(css(".sent b")) == ["501", "502"]

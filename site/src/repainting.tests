@@ -1,8 +1,7 @@
-// Sending a parked car back to the paint shop. The sheets and the answers come from the ticket's
-// cases, down to the test of a car that's behind another.
+// Sending a parked car back to the paint shop.
 import test_tabs { BrowserTab, css, open_tab, wait }
 import ./desk { handover, lane, open_shift, release, repaint, report, score, start_sheet }
-import ./rules/samples { flawed_sheet, long_sheet, with_sheet }
+import ./rules/samples { two_sunroofs_sheet, long_sheet, with_sheet }
 
 with test_tabs
 
@@ -27,7 +26,7 @@ fn board(tab: BrowserTab) -> List<Text> {
 }
 
 test "a repaint takes no takt, and is undone, redone, reloaded and shared like any move" {
-  tab = open_shift(with_sheet(flawed_sheet))
+  tab = open_shift(with_sheet(two_sunroofs_sheet))
   other = open_tab("/")
   repaint(tab, 611)
   expect score(tab)[..2] == ["1", "0 of 6"] and lane(tab, "A") == "612"
@@ -46,7 +45,7 @@ test "a repaint takes no takt, and is undone, redone, reloaded and shared like a
 
 test "a handover lists a repainted car among the paint shop's, and gives the same board" {
   set_time_limit(120s)
-  tab = open_shift(with_sheet(flawed_sheet), [:repaint(611)])
+  tab = open_shift(with_sheet(two_sunroofs_sheet), [:repaint(611)])
   before = board(tab)
   expect handover(tab) == handed_over
   start_sheet(tab, handed_over)
@@ -55,7 +54,7 @@ test "a handover lists a repainted car among the paint shop's, and gives the sam
 
 test "a repainted car falls overdue, comes back, and is sent once" {
   set_time_limit(120s)
-  tab = open_shift(with_sheet(flawed_sheet), [:repaint(611)])
+  tab = open_shift(with_sheet(two_sunroofs_sheet), [:repaint(611)])
   release(tab, "A B")
   tab.click("Park in lane A")
   release(tab, "A")
@@ -118,7 +117,7 @@ test "a shift's only car can be repainted twice, and autoplay then sends it" {
 }
 
 test "a car that's behind another can't be repainted until it's at the front" {
-  tab = open_shift(with_sheet(flawed_sheet))
+  tab = open_shift(with_sheet(two_sunroofs_sheet))
   reason = "A car can be repainted only from the front of its lane."
   tab.click(css("#car-612"))
   expect tab.is_disabled("Repaint it") and tab.is_visible(reason)

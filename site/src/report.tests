@@ -4,7 +4,7 @@ import ./rules/adviser
 import ./rules/shift { Release }
 import ./rules/moves { Move }
 import ./rules/orders
-import ./rules/samples { first_sheet, until_stuck, with_sheet }
+import ./rules/samples { every_column_sheet, until_stuck, with_sheet }
 import ./rules/setup { Setup }
 
 with test_tabs
@@ -67,7 +67,7 @@ test "the report compares a shift with the adviser's, and with no buffer" {
 }
 
 test "the report's comparisons end an open hold when the controller lifted it" {
-  tab = open_shift(with_sheet(first_sheet), until_stuck)
+  tab = open_shift(with_sheet(every_column_sheet), until_stuck)
   tab.click("Autoplay")
   wait(5s)
   tab.reload()

@@ -6,7 +6,7 @@ import ./forecast
 import ./moves { Logbook, Move, read_logbook }
 import ./opening
 import ./samples {
-  first_sheet, long_sheet, numbers, random_move, second_sheet, until_stuck, with_sheet,
+  every_column_sheet, long_sheet, numbers, random_move, takt_2_handover, until_stuck, with_sheet,
 }
 import ./setup { Roster, Setup }
 import ./sheet_reader
@@ -18,8 +18,8 @@ fn by_text(shift: Shift, setup: Setup) -> Shift {
 }
 
 test "a handover has all eight columns, with the takts renumbered" {
-  expect text(Logbook { setup: with_sheet(first_sheet), moves: until_stuck[..2] }.replay())
-    == second_sheet
+  expect text(Logbook { setup: with_sheet(every_column_sheet), moves: until_stuck[..2] }.replay())
+    == takt_2_handover
 }
 
 test "made-up cars are handed over with the holds in force, and no shortage that's still to come" {

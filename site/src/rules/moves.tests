@@ -1,15 +1,23 @@
 // A saved shift is only its setup and its moves, so it depends on the order books staying as they
 // are. If one of these tests fails, the shifts that people have saved will change or be set aside.
 import ./orders
-import ./samples { first_sheet, with_sheet }
+import ./samples { every_column_sheet, with_sheet }
 import ./setup { Roster }
 
-const saved = `{"setup":{"roster":"early","book":1,"lanes":2,"places":2,"limits":{"sunroof":{"most":1,"run":3},"tow_bar":{"most":1,"run":4},"hybrid":{"most":2,"run":5},"leather":{"most":1,"run":2}}},"moves":[{"hold":112},{"park":0},"wait",{"lift_hold":112},{"park":1},{"release":[1,[]]},{"release":[1,[]]},{"lift_hold":108},{"release":[0,[]]},{"release":[0,["sunroof","hybrid"]]}]}`
+const oldest_save = `{"setup":{"roster":"early","book":1,"lanes":2,"places":2,"limits":{"sunroof":{"most":1,"run":3},"tow_bar":{"most":1,"run":4},"hybrid":{"most":2,"run":5},"leather":{"most":1,"run":2}}},"moves":[{"hold":112},{"park":0},"wait",{"lift_hold":112},{"park":1},{"release":[1,[]]},{"release":[1,[]]},{"lift_hold":108},{"release":[0,[]]},{"release":[0,["sunroof","hybrid"]]}]}`
 
-test "a shift that was saved with every kind of move reads back" {
-  shift = (read_logbook(saved) else panic("it can't be read")).replay()
+test "a shift that was saved before there were sheets, open holds or repaints reads back" {
+  shift = (read_logbook(oldest_save) else panic("it can't be read")).replay()
   expect shift.releases.map(it => (it.takt, it.car.number, it.breaches.size))
     == [(2, 112, 0), (3, 110, 0), (4, 108, 0), (5, 113, 2)]
+}
+
+test "a shift that was saved with every kind of move reads back" {
+  saved = `{"setup":{"lanes":2,"places":2},"moves":[{"hold":112},{"park":0},"wait",{"hold_open":112},{"repaint":108},{"lift_hold":112},{"release":[1,[]]}]}`
+  shift = (read_logbook(saved) else panic("it can't be read")).replay()
+  expect shift.releases.map(it => (it.takt, it.car.number)) == [(2, 112)]
+  expect shift.lanes[0].cars().map(car => car.number) == [113]
+  expect shift.coming.any(car => car.number == 108 and car.ready == 8)
 }
 
 test "a saved repaint reads back, unless its car wasn't at a front" {
@@ -43,7 +51,7 @@ test "the order books bring the cars and shortages that shifts were saved with" 
 }
 
 test "a saved sheet reads back, unless it was edited into one that the reader would refuse" {
-  logbook = Logbook { setup: with_sheet(first_sheet), moves: [:hold_open(612), :park(2)] }
+  logbook = Logbook { setup: with_sheet(every_column_sheet), moves: [:hold_open(612), :park(2)] }
   text = json.encode(logbook)
   expect read_logbook(text) == logbook
 

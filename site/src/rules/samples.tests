@@ -125,8 +125,9 @@ fn random_cars(edit rng: Rng, count: Size, first: Int, demand: F64 = 0.25) -> Li
   })
 }
 
-// The sheet of the ticket's cases, which is for three lanes of two places.
-pub const first_sheet = """
+// Uses every column, place and kind of hold. Car 611 has to breach, 612 is already late, and 622 is
+// trapped behind an open hold. It's for three lanes of two places.
+pub const every_column_sheet = """
   car,place,options,due,ready,held,part,color
   501,sent,sunroof,,,,,
   502,sent,,,,,,
@@ -140,8 +141,14 @@ pub const first_sheet = """
   703,paint,sunroof,8,,,,
   """
 
-// What case 2 hands over, after the first two of the moves below.
-pub const second_sheet = """
+// Works that sheet until only 621 and 622 are left, and the hold has to be lifted.
+pub const until_stuck: List<Move> = [
+  :park(2), :release(0, [:sunroof]), :release(0, []), :release(2, []), :park(0), :release(2, []),
+  :park(2), :release(0, []), :release(2, []),
+]
+
+// What's handed over after the first two of those moves.
+pub const takt_2_handover = """
   car,place,options,due,ready,held,part,color
   501,sent,sunroof,,,,,silver
   502,sent,,,,,,silver
@@ -156,14 +163,9 @@ pub const second_sheet = """
 
   """
 
-// The moves of the ticket's cases 2 and 3, which leave only 621 and 622.
-pub const until_stuck: List<Move> = [
-  :park(2), :release(0, [:sunroof]), :release(0, []), :release(2, []), :park(0), :release(2, []),
-  :park(2), :release(0, []), :release(2, []),
-]
-
-// The sheet of the cases for repainting, which is also for three lanes of two places.
-pub const flawed_sheet = """
+// Both fronts have a sunroof, and the paint shop has cars that are ready before, with and after one
+// that's repainted in takt 1. It's for three lanes of two places.
+pub const two_sunroofs_sheet = """
   car,place,options,due,ready,held,part,color
   501,sent,,,,,,
   611,A,sunroof,3,,,,red

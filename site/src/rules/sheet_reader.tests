@@ -1,5 +1,5 @@
 import random
-import ./samples { first_sheet, long_sheet }
+import ./samples { every_column_sheet, long_sheet }
 
 fn faults_of(text: Str) -> List<Text> {
   _ = read(text, 3, 2) catch faulty {
@@ -17,7 +17,7 @@ fn faulty_lines(text: Str) -> List<Int> {
 const headings = "car,place,options,due,ready,held,part,color\n"
 
 test "every column is read, and a blank one has its meaning" {
-  rows = read(first_sheet, 3, 2)
+  rows = read(every_column_sheet, 3, 2)
   expect rows.map(row => row.place)
     == [:sent, :sent, :lane(0), :lane(0), :lane(1), :lane(1), :lane(2), :paint, :paint, :paint]
   expect rows[4].car == Car { number: 621, options: [:tow_bar, :leather], paint: :blue, due: 5 }
@@ -29,8 +29,9 @@ test "every column is read, and a blank one has its meaning" {
 
 test "tabs and semicolons give the same rows as commas" {
   separator = each(";", "\t")
-  text = first_sheet.replace(",", separator).replace("\"axle{separator} rear\"", "axle, rear")
-  expect read(text, 3, 2) == read(first_sheet, 3, 2)
+  text =
+    every_column_sheet.replace(",", separator).replace("\"axle{separator} rear\"", "axle, rear")
+  expect read(text, 3, 2) == read(every_column_sheet, 3, 2)
 }
 
 test "case and spaces are ignored, except that a part stays as it's written" {
@@ -58,7 +59,7 @@ test "outside the paint shop, a ready can be any whole number, and nothing else"
 }
 
 test "every faulty line is listed, with all of its reasons" {
-  text = first_sheet
+  text = every_column_sheet
     .replace("612", "611")
     .replace("631,C", "631,D")
     .replace("702,paint,", "702,paint,sunrof")
@@ -87,7 +88,7 @@ test "one fault is enough to refuse a sheet" {
       "4: The due column is blank, and has to be a takt from -9999 to 9999.",
     ),
   )
-  expect faults_of(first_sheet.replace(was, now)) == [fault]
+  expect faults_of(every_column_sheet.replace(was, now)) == [fault]
 }
 
 test "a missing column is reported once, and not in every row" {
@@ -126,8 +127,8 @@ test "a sheet has up to 600 cars, of which one is still to be sent" {
 
 test "a second sheet carries on from the first" {
   second = "\nDue;Car;Place;Options\n2;801;c;\n3;802;paint;\n"
-  expect read(first_sheet + second, 3, 2)[11].car.ready == 6
-  expect faulty_lines(first_sheet + second + "4;803;C;\n5;501;paint;") == [15, 16]
+  expect read(every_column_sheet + second, 3, 2)[11].car.ready == 6
+  expect faulty_lines(every_column_sheet + second + "4;803;C;\n5;501;paint;") == [15, 16]
 }
 
 test "a damaged sheet is refused, or else all of it fits the buffer" (edits: List<(u16, u8)>) {
@@ -148,7 +149,7 @@ test "a damaged sheet is refused, or else all of it fits the buffer" (edits: Lis
     "open",
     headings,
   ]
-  var text: Text = first_sheet
+  var text: Text = every_column_sheet
   for (at, mark) in edits[..min(edits.size, 3)] {
     start = text.first_bytes(Int(at) % text.size)
     rest = text.strip_prefix(start) else panic("that's how it starts")
