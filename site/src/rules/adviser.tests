@@ -18,6 +18,19 @@ import ./way_out
 
 fn planned(shift: Shift) -> List<Int> { advise(shift).releases.map(it => it.car.number) }
 
+// The shift once the advice has been followed for as long as there is any.
+fn worked(take shift: Shift) -> Shift {
+  while take_turn(edit shift) {}
+  shift
+}
+
+// The breaches, late cars and takts standing still of a shift whose cars are all sent as advised.
+fn followed(shift: Shift) -> (Int, Int, Int) {
+  found = score.of(worked(shift))
+  expect found.sent == found.cars == score.of(shift).cars
+  (found.breaches, found.late_cars, found.idle_takts)
+}
+
 test "it looks past the next car" {
   // Both fronts can go now, but sending the plain car first would leave two leather ones in a row.
   expect planned(board(["-", "l", "l"]))[1] == 11
@@ -109,9 +122,7 @@ test "it avoids at least three quarters of the breaches that there would be with
   var advised = 0, unbuffered = 0
   for book in 1..=5 {
     setup = Setup { roster: :late, book }
-    var shift = orders.begin_shift(setup)
-    while take_turn(edit shift) {}
-    advised += score.of(shift).breaches
+    advised += followed(orders.begin_shift(setup)).0
     unbuffered += score.of(rerun.without_buffer(setup, [])).breaches
   }
 
@@ -134,26 +145,16 @@ test "it leaves a car at the gate rather than behind an open hold, while any oth
 }
 
 test "it keeps the cars on open holds in one lane, and has no move once they're all that's left" {
-  var shift = board(["", "-"], coming: "- -", holds: [held(21, until: none), held(91, until: none)])
-  while take_turn(edit shift) {}
+  open = [held(21, until: none), held(91, until: none)]
+  shift = worked(board(["", "-"], coming: "- -", holds: open))
   expect numbers(shift.line) == [92] and numbers(shift.lanes[1].cars()) == [21, 91]
   expect advise(shift) == Advice {}
 }
 
-test "following the advice sends 600 cars with no breach, and no takt standing still" {
+test "following the advice sends 600 cars with no breach, late car or takt standing still" {
   set_time_limit(300s)
-  var shift = opening.begin_shift(with_sheet(long_sheet(600), lanes: 5, places: 4))
-  while take_turn(edit shift) {}
-  found = score.of(shift)
-  expect (found.sent, found.breaches, found.idle_takts) == (600, 0, 0)
-}
-
-// The breaches, late cars and takts standing still of a shift that's worked as advised.
-fn followed(take shift: Shift) -> (Int, Int, Int) {
-  while take_turn(edit shift) {}
-  expect shift.is_over()
-  found = score.of(shift)
-  (found.breaches, found.late_cars, found.idle_takts)
+  shift = opening.begin_shift(with_sheet(long_sheet(600), lanes: 5, places: 4))
+  expect shift.coming.size == 600 and followed(shift) == (0, 0, 0)
 }
 
 test "it makes room for an urgent car, rather than park it behind a long hold" {

@@ -1,6 +1,7 @@
 import random
+import ./holds { Hold }
 import ./moves { Move }
-import ./samples { board, cars, held, random_board, varied_board }
+import ./samples { board, held, random_board, varied_board }
 import ./shift { Handover }
 import ./spacing { Limit, Limits }
 
@@ -43,57 +44,51 @@ test "waiting for an open hold isn't a way out, and a car that can never leave i
 test "nothing is unavoidable once the shift is over, or for a car that hasn't been announced" {
   expect cars_until_breach(board(["", ""], line: "s")) is none
   for ready in [7, 8] {
-    coming: List<Car> = [Car { ..samples.car(91, "s"), ready }]
-    shift =
-      Shift(Handover { limits: samples.limits, places: 2, lanes: [[]], coming, line: cars("s") })
+    shift = board([""], line: "s", coming: "s@{ready}", places: 2)
     expect is_breach_unavoidable(shift) == (ready == 7)
   }
 }
 
 test "in the largest buffer, a car can get to a front from behind as many as the other lanes can take" {
   for ahead in [25, 26] {
-    lanes: List<List<Car>> = List.filled_by(5, at => cars("s", first: 11 + 10 * at)) + [[]]
-    coming = cars("s ".repeat(ahead) + "-", first: 91)
-    shift = Shift(Handover { limits: samples.limits, places: 6, lanes, coming, line: cars("s") })
+    coming = "s ".repeat(ahead) + "-"
+    shift = board(["s", "s", "s", "s", "s", ""], line: "s", coming: coming, places: 6)
     expect is_breach_unavoidable(shift) == (ahead == 26)
   }
 }
 
+// The largest buffer is empty, and a sunroof has just been sent.
+fn all_at_the_gate(coming: Str, holds: [Hold]) -> Shift {
+  board(["", "", "", "", "", ""], line: "s", coming: coming, holds: holds, places: 6)
+}
+
 test "the search through waits stays small in the largest buffer, with a whole shift at the gate" {
-  lanes: List<List<Car>> = List.filled(6, List<Car>())
   holds = List.filled_by(6, at => held(91 + 3 * at, until: 20 + at))
-  coming = cars("s ".repeat(48), first: 91)
-  handover = Handover { limits: samples.limits, places: 6, lanes, coming, line: cars("s"), holds }
-  expect is_breach_unavoidable(Shift(handover))
+  expect is_breach_unavoidable(all_at_the_gate("s ".repeat(48), holds))
 }
 
 test "it stays small with 600 cars at the gate that are all held for thousands of takts" {
-  lanes: List<List<Car>> = List.filled(6, List<Car>())
   holds = List.filled_by(600, at => held(91 + at, until: 9999 - at))
-  coming = cars("s ".repeat(600), first: 91)
-  handover = Handover { limits: samples.limits, places: 6, lanes, coming, line: cars("s"), holds }
-  expect is_breach_unavoidable(Shift(handover))
+  expect is_breach_unavoidable(all_at_the_gate("s ".repeat(600), holds))
 
   // Each car is free before those ahead of it, so a plain one goes first if it can get to a front.
-  for (at, is_reached) in [(31, false), (30, true)] {
-    var mixed = copy coming
-    mixed[at].options = []
-    expect is_breach_unavoidable(Shift(Handover { ..handover, coming: mixed })) == not is_reached
+  for (ahead, is_reached) in [(31, false), (30, true)] {
+    coming = "s ".repeat(ahead) + "- " + "s ".repeat(599 - ahead)
+    expect is_breach_unavoidable(all_at_the_gate(coming, holds)) == not is_reached
   }
 }
 
 test "a breach is seen four cars ahead with 600 cars at the gate" {
   limits = Limits { ..samples.limits, hybrid: Limit { most: 3, run: 8 } }
-  coming = cars("h hs ht hl ".repeat(150), first: 91)
-  lanes: List<List<Car>> = [cars("h h h h", first: 11), []]
-  expect cars_until_breach(Shift(Handover { limits, places: 6, lanes, coming })) == 4
+  shift = board(["h h h h", ""], coming: "h hs ht hl ".repeat(150), places: 6, judged_by: limits)
+  expect cars_until_breach(shift) == 4
 }
 
 test "the forecast counts back over the longest run" {
   limits = Limits { ..samples.limits, sunroof: Limit { most: 1, run: 8 } }
-  handover = Handover { limits, places: 2, lanes: [cars("- s", first: 11)] }
-  expect cars_until_breach(Shift(Handover { ..handover, line: cars("- - - s - - - - -") })) == 2
-  expect cars_until_breach(Shift(Handover { ..handover, line: cars("- - s - - - - - -") })) is none
+  for (line, forecast) in [("- - - s - - - - -", some(2)), ("- - s - - - - - -", none)] {
+    expect cars_until_breach(board(["- s"], line: line, places: 2, judged_by: limits)) == forecast
+  }
 }
 
 test "the forecast takes the holds as they stand, though a new one could stop the line in time" {
@@ -260,11 +255,8 @@ test "with nearly every car held, the search through waits finds just what tryin
 
 test "a car that hasn't been announced is a way past open holds only if a lane is empty" {
   holds = [held(11, until: none)]
-  coming: List<Car> = [samples.car(91, "s"), Car { ..samples.car(92), ready: 50 }]
   for places in [1, 2] {
-    lanes: List<List<Car>> = [cars("-", first: 11), []]
-    shift =
-      Shift(Handover { limits: samples.limits, places, lanes, coming, line: cars("s"), holds })
+    shift = board(["-", ""], line: "s", coming: "s -@50", holds: holds, places: places)
     expect is_breach_unavoidable(shift) == (places == 1)
   }
 }

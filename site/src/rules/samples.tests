@@ -16,24 +16,34 @@ pub const limits = Limits {
   leather: Limit { most: 1, run: 2 },
 }
 
-// A car is written as its options' initials, such as "st", or as "-" if it has none.
-pub fn car(number: Int, initials: Str = "-") -> Car {
-  Car { number, options: Option.all.filter(option => initials.has(option.name[0])) }
+// A car is written as its options' initials, such as "st", or as "-" if it has none. One that's
+// written "st@7" comes out of paint in takt 7.
+pub fn car(number: Int, word: Str = "-") -> Car {
+  (initials, takt) = word.cut('@')
+  ready = (takt else "0").to_int() else panic("a takt is a number")
+  Car { number, options: Option.all.filter(option => initials.has(option.name[0])), ready }
 }
 
 // Reads cars such as "s - th", and numbers them upward from `first`.
 pub fn cars(words: Str, first: Int = 1) -> List<Car> {
   var found = List<Car>()
-  for initials in words.words() { found.push(car(first + found.size, initials)) }
+  for word in words.words() { found.push(car(first + found.size, word)) }
   found
 }
 
-// A shift whose lanes have three places each. The line's cars are numbered from 1, lane A's from
-// 11, lane B's from 21 and so on, and those that are coming from 91.
-pub fn board(lanes: [Str], line: Str = "", coming: Str = "", holds: [Hold] = []) -> Shift {
+// A shift in takt 1. The line's cars are numbered from 1, lane A's from 11, lane B's from 21 and so
+// on, and those that are coming from 91.
+pub fn board(
+  lanes: [Str],
+  line: Str = "",
+  coming: Str = "",
+  holds: [Hold] = [],
+  places: Size = 3,
+  judged_by: Limits = limits,
+) -> Shift {
   Shift(Handover {
-    limits,
-    places: 3,
+    limits: judged_by,
+    places,
     lanes: List.filled_by(lanes.size, at => cars(lanes[at], first: 11 + 10 * at)),
     line: cars(line),
     coming: cars(coming, first: 91),

@@ -15,13 +15,7 @@ test "a car can't be parked in a full lane, or before it's painted" {
   expect shift.park(0) fails Refusal.lane_full
   expect shift.park(1) fails Refusal.no_such_lane
 
-  var early = Shift(Handover {
-    limits: samples.limits,
-    places: 3,
-    lanes: [[]],
-    coming: [Car { number: 1, ready: 2 }],
-  })
-
+  var early = board([""], coming: "-@2")
   expect early.park(0) fails Refusal.no_car_arrived
   early.wait()
   early.park(0)
@@ -126,18 +120,11 @@ test "a repainted car frees its place at once, and can be parked again after six
 test "a repainted car goes behind every car that's ready by then, and ahead of the rest" {
   (readies, order) =
     each(("1 7 7 8", "91 92 93 11 21 94"), ("8 8", "11 21 91 92"), ("1 6", "91 92 11 21"))
-  coming = readies.words().map(word => word.to_int() else panic("it's a number"))
-  var shift = Shift(Handover {
-    limits: samples.limits,
-    places: 1,
-    lanes: [[Car { number: 11 }], [Car { number: 21 }]],
-    coming: List.filled_by(coming.size, at => Car { number: 91 + at, ready: coming[at] }),
-  })
-
+  var shift = board(["-", "-"], coming: readies.words().map(it => "-@{it}").join(" "), places: 1)
   shift.repaint(11)
   shift.repaint(21)
   expect shift.coming.map(car => "{car.number}").join(" ") == order
-  expect shift.coming.filter(car => car.number > 90).map(car => car.ready) == coming
+  expect shift.coming.filter(car => car.number > 90).map(car => "{car.ready}").join(" ") == readies
 }
 
 test "only a front car can be repainted, so none leaves ahead of one that entered first" {

@@ -1,18 +1,9 @@
-import ./samples { car, cars, varied_board }
-import ./shift { Handover }
+import ./samples { board, varied_board }
 
 test "a car can't get through ahead of one that's still in paint" {
   for ready in [1, 2] {
-    coming: List<Car> = [Car { ..car(91, "s"), ready }, car(92)]
-    handover = Handover {
-      limits: samples.limits,
-      places: 2,
-      lanes: [cars("s", first: 11), []],
-      coming,
-      line: cars("s"),
-    }
-
-    expect exists(Shift(handover)) == (ready == 1)
+    shift = board(["s", ""], line: "s", coming: "s@{ready} -", places: 2)
+    expect exists(shift) == (ready == 1)
   }
 }
 
