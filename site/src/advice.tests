@@ -91,6 +91,23 @@ test "a breach that can only be put off isn't simply called avoidable" {
     == ["But as things stand, one of the next 4 cars has to go over a limit."]
 }
 
+test "the adviser says when every lane is full, and which car a release uncovers" {
+  rows = "car,place,options,due\n1,A,,5\n2,A,,2\n3,B,,8\n4,B,,9\n5,paint,,9"
+  tab = open_shift(with_sheet(rows, lanes: 2))
+  expect tab.texts(css(".step b")) == ["Nowhere to park", "Release 1 from lane A"]
+  expect tab.texts(css(".step p"))
+    == ["Every lane is full.", "It fits, and uncovers 2, which is due sooner."]
+}
+
+test "the adviser admits it when it parks a car behind one that's due later" {
+  tab = open_shift(
+    with_sheet("car,place,options,due\n1,A,,7\n2,B,,8\n3,B,,9\n4,paint,,6", lanes: 2)
+  )
+  expect tab.texts(css(".step b"))[0] == "Park 4 in lane A"
+  expect tab.texts(css(".step p"))[0]
+    == "It queues behind 1, which is due later. No better lane was found."
+}
+
 test "the adviser says why it leaves a car at the gate" {
   rows = "car,place,options,due,held\n1,A,,1,open\n2,B,,1\n3,B,,2\n4,paint,,3"
   tab = open_shift(with_sheet(rows, lanes: 2))

@@ -1,5 +1,6 @@
 import test_tabs { BrowserTab, css, open_tab, wait }
-import ./desk { lane, open_shift, release, score }
+import ./desk { lane, open_shift, release, score, toasts_say }
+import ./rules/samples { with_sheet }
 import ./rules/setup { Setup }
 
 with test_tabs
@@ -26,6 +27,21 @@ test "a move can be undone and redone, but a refused one isn't a step" {
   tab.press("ctrl+z")
   tab.click("Redo")
   expect lane(tab, "C") == "113 111 123" and lane(tab, "B") == "112 109 122"
+}
+
+test "a key whose move is refused says why, and changes nothing" {
+  tab = open_shift(with_sheet("car,place,options,due\n1,A,,5", lanes: 2))
+  for (key, reason) in [
+    ("b", "No car is at the gate."),
+    ("shift+b", "Lane B is empty."),
+    ("w", "The line only waits when no car can move."),
+  ] {
+    expect not toasts_say(tab, reason)
+    tab.press(key)
+    expect toasts_say(tab, reason)
+  }
+
+  expect score(tab)[..2] == ["1", "0 of 1"]
 }
 
 test "undo can't erase another tab's move" {

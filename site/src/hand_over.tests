@@ -33,6 +33,14 @@ test "a handover can be copied or downloaded, and starting it carries on from th
   expect score(tab)[..2] == ["2", "1 of 8"]
 }
 
+test "a handover says which buffer it's for" {
+  set_time_limit(120s)
+  (lanes, places) = each((2, 2), (3, 5))
+  tab = open_shift(with_sheet("car,place,options,due\n1,A,,5", lanes: lanes, places: places))
+  tab.click("Hand over")
+  expect tab.has_text(css("dialog"), "with {lanes} lanes of {places} places and the same limits")
+}
+
 test "the releases are downloaded in order, and the next shift follows on from the same line" {
   set_time_limit(120s)
   moves = until_stuck + [:lift_hold(621), :release(1, []), :release(1, [])]

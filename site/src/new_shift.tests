@@ -99,6 +99,21 @@ test "a faulty sheet starts nothing, and keeps its text beside the list of fault
   expect tab.texts(css(".faults li")) == ["Line 602: A sheet can have only 600 cars."]
 }
 
+test "a refused sheet lists all of a line's faults together" {
+  set_time_limit(120s)
+  sheet = """
+    car,place,options,due,held,part,color
+    1,A,,5,1,,pink
+    2,B,,5,3,front left wiring harness cover
+    """
+  tab = open_tab("/")
+  start_sheet(tab, sheet, lanes: 2)
+  expect tab.texts(css(".faults li")) == [
+    `Line 2: The held column is "1", and has to be a takt from 2 to 9999, "open" or blank. The color column is "pink", and has to be one of silver, white, graphite, blue, red, green.`,
+    "Line 3: The part has more than 30 characters.",
+  ]
+}
+
 test "a row that's a comma short is refused if it puts an open hold under ready" {
   set_time_limit(120s)
   tab = open_tab("/")

@@ -59,6 +59,26 @@ test "autoplay stops when only a lift could move a car, and the page says so" {
   expect not tab.is_visible(stuck) and score(tab)[..2] == ["3", "0 of 24"]
 }
 
+test "with both kinds of hold, the advice keeps the open ones together and sends the other cars" {
+  set_time_limit(120s)
+  rows = "car,place,options,due,held\n1,A,,9,open\n2,B,,9,4\n3,paint,,9,open\n4,paint,,9"
+  tab = open_shift(with_sheet(rows, lanes: 2))
+
+  // The takt, lane A and lane B after each move.
+  var boards = List<Text>()
+  for _ in 0..7 {
+    expect not tab.is_visible(stuck)
+    tab.click("Follow advice")
+    boards.push("{score(tab)[0]}: {lane(tab, "A")} | {lane(tab, "B")}")
+  }
+
+  expect boards == [
+    "1: 1 3 | 2", "2: 1 3 | 2", "2: 1 3 | 2 4", "3: 1 3 | 2 4", "4: 1 3 | 2 4", "5: 1 3 | 4",
+    "6: 1 3 | ",
+  ]
+  expect tab.texts(css(".sent b")) == ["2", "4"] and tab.is_visible(stuck)
+}
+
 test "a timed hold can be made open, and the car keeps its part until one lift frees it" {
   set_time_limit(120s)
   tab = open_shift(with_sheet("car,place,options,due,held,part\n1,A,,5,3,axle", lanes: 2))

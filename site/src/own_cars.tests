@@ -1,6 +1,6 @@
 // Working a shift from a sheet.
-import test_tabs { css }
-import ./desk { lane, open_shift, release, score }
+import test_tabs { css, open_tab, wait }
+import ./desk { lane, open_shift, release, report, score, start_sheet }
 import ./rules/samples { every_column_sheet, long_sheet, with_sheet }
 
 with test_tabs
@@ -29,4 +29,25 @@ test "a shift of 600 cars can be worked, undone and reloaded" {
   for key in ["a", "shift+a", "b", "shift+b", "ctrl+z"] { tab.press(key) }
   tab.reload()
   expect score(tab) == ["2", "1 of 600", "0", "0"] and lane(tab, "B") == "2"
+}
+
+test "the README's example runs as it's shown" {
+  set_time_limit(120s)
+  sheet = """
+    car,place,options,due
+    501,sent,sunroof,
+    611,A,sunroof,4
+    621,B,,5
+    701,paint,leather,6
+    702,paint,,7
+    """
+  tab = open_tab("/")
+  start_sheet(tab, sheet, lanes: 2)
+  expect tab.texts(css("#verdict-A")) == ["Breaches"]
+
+  for _ in 0..6 { tab.click("Follow advice") }
+  wait(1s)
+  expect tab.texts(css(".log tbody td:nth-child(2)")) == ["621", "701", "611", "702"]
+  expect report(tab, "You") == ["0", "0", "0"] and tab.is_visible("You matched the adviser.")
+  expect report(tab, "No buffer")[0] == "1"
 }

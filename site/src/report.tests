@@ -86,6 +86,16 @@ test "the report's comparisons end an open hold when the controller lifted it" {
   expect lane(tab, "B") == "621 622" and tab.is_disabled("Release from lane B")
 }
 
+test "lifting a timed hold early can beat the adviser, and the comparison is called rough" {
+  set_time_limit(120s)
+  tab = open_shift(with_sheet("car,place,options,due,held,part\n1,A,,5,3,axle", lanes: 2))
+  tab.click("Lift the hold on 1")
+  release(tab, "A")
+  wait(1s)
+  expect tab.is_visible("You beat the adviser.") and tab.is_visible(rough)
+  expect measure(tab, 3) == ["0", "2", "2"]
+}
+
 test "the log shows that a lane's cars left in the order that they entered" {
   tab = open_shift(Setup {}, careless_moves(Setup {}))
   tab.click("Filter by Lane")
