@@ -12,7 +12,7 @@ import ./samples {
 import ./score
 import ./setup { Roster, Setup }
 import ./sheet { Row }
-import ./shift { Handover }
+import ./shift { StartingBoard }
 import ./spacing
 import ./way_out
 
@@ -49,12 +49,12 @@ test "it parks a car where it can get round a breach" {
 
 test "of two cars that can go, it sends the one that's due" {
   lanes: List<List<Car>> = [[Car { number: 1, due: 9 }], [Car { number: 2, due: 1 }]]
-  expect planned(Shift(Handover { limits: samples.limits, places: 2, lanes })) == [2, 1]
+  expect planned(Shift(StartingBoard { limits: samples.limits, places: 2, lanes })) == [2, 1]
 }
 
 test "it knows nothing of shortages that haven't been announced" (seed: Int) {
   shift = random_board(seed)
-  var troubled = Handover {
+  var troubled = StartingBoard {
     limits: shift.limits,
     places: 2,
     lanes: shift.lanes.map(lane => lane.cars()),
@@ -123,7 +123,7 @@ test "it avoids at least three quarters of the breaches that there would be with
   for book in 1..=5 {
     setup = Setup { roster: :late, book }
     advised += followed(orders.begin_shift(setup)).0
-    unbuffered += score.of(rerun.without_buffer(setup, [])).breaches
+    unbuffered += score.of(rerun.work_without_buffer(setup, [])).breaches
   }
 
   expect advised * 4 <= unbuffered
@@ -204,7 +204,7 @@ fn with_long_holds(edit rng: Rng, free_cars: Int, until: Int, slack: Int) -> Shi
   }
 
   rng.shuffle(edit lanes)
-  Shift(Handover { limits: samples.limits, places, lanes, coming, holds })
+  Shift(StartingBoard { limits: samples.limits, places, lanes, coming, holds })
 }
 
 test "with any buffer, a long hold delays no car that could have gone round it" (seed: Int) {
@@ -258,7 +258,7 @@ test "from empty lanes, it does as well as no buffer whenever that has no breach
   set_time_limit(120s)
   var rng = random.new(seed)
   setup = Setup { ..form, sheet: good_order(edit rng, form) }
-  unbuffered = score.of(rerun.without_buffer(setup, []))
+  unbuffered = score.of(rerun.work_without_buffer(setup, []))
   expect unbuffered.breaches == 0 and unbuffered.late_cars == 0
   expect followed(opening.begin_shift(setup)) == (0, 0, unbuffered.idle_takts)
 }

@@ -1,5 +1,5 @@
 import ./samples { board, held }
-import ./shift { Handover }
+import ./shift { StartingBoard }
 
 test "a held car traps those behind it, but not those ahead or in other lanes" {
   shift = board(["- - -", "- -"], coming: "- -", holds: [held(12), held(21), held(91)])
@@ -12,7 +12,7 @@ test "a hold that hasn't begun, or has ended, traps nobody" {
 }
 
 test "a car is overdue once its takt has gone by, wherever it's waiting" {
-  shift = Shift(Handover {
+  shift = Shift(StartingBoard {
     limits: samples.limits,
     places: 2,
     lanes: [[Car { number: 1, due: 5 }, Car { number: 2, due: 4 }]],

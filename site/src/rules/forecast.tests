@@ -2,7 +2,7 @@ import random
 import ./holds { Hold }
 import ./moves { Move }
 import ./samples { board, held, random_board, varied_board }
-import ./shift { Handover }
+import ./shift { StartingBoard }
 import ./spacing { Limit, Limits }
 
 test "a breach is unavoidable when every car that can leave would cause one" {
@@ -146,7 +146,7 @@ test "no sequence of moves escapes a forecast breach, and an immediate one is ne
 }
 
 fn without_later_holds(shift: Shift) -> Shift {
-  Shift(Handover {
+  Shift(StartingBoard {
     limits: shift.limits,
     places: shift.lanes[0].places,
     lanes: shift.lanes.map(lane => lane.cars()),

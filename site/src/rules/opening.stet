@@ -16,7 +16,7 @@ pub fn begin_shift(setup: Setup) -> Shift {
   sheet.begin_shift(rows, setup.lanes, setup.places, setup.limits)
 }
 
-pub fn without_buffer(setup: Setup) -> Shift {
-  rows = setup.sheet else return orders.without_buffer(setup)
-  sheet.without_buffer(rows, setup.limits)
+pub fn begin_without_buffer(setup: Setup) -> Shift {
+  rows = setup.sheet else return orders.begin_without_buffer(setup)
+  sheet.begin_without_buffer(rows, setup.limits)
 }

@@ -4,7 +4,7 @@ import random { Rng }
 import ./cars { Car, Option, Paint }
 import ./holds { Hold }
 import ./setup { Roster, Setup, usual_limits }
-import ./shift { Handover, Shift }
+import ./shift { StartingBoard, Shift }
 import ./spacing
 
 const first_number = 101
@@ -13,7 +13,7 @@ const inherited_cars = 7
 // A car is on time until this many takts after its place in the plan.
 const slack = 4
 
-// The share of the buffer's places that are in use at the handover.
+// The share of the buffer's places that are in use when the shift begins.
 const stock_percent = 60
 
 // The last shift's cars, this shift's in the order that they're painted, and the parts that will be
@@ -29,9 +29,16 @@ fn order_book(setup: Setup) -> OrderBook {
 }
 
 // The same cars with one place between paint and assembly, so that their order can't change.
-pub fn without_buffer(setup: Setup) -> Shift {
+pub fn begin_without_buffer(setup: Setup) -> Shift {
   OrderBook { line, painted, holds } = order_book(setup)
-  Shift(Handover { limits: setup.limits, places: 1, lanes: [[]], coming: painted, line, holds })
+  Shift(StartingBoard {
+    limits: setup.limits,
+    places: 1,
+    lanes: [[]],
+    coming: painted,
+    line,
+    holds,
+  })
 }
 
 pub fn begin_shift(setup: Setup) -> Shift {
@@ -54,7 +61,7 @@ pub fn begin_shift(setup: Setup) -> Shift {
     }
   }
 
-  Shift(Handover { limits: setup.limits, places: setup.places, lanes, coming, line, holds })
+  Shift(StartingBoard { limits: setup.limits, places: setup.places, lanes, coming, line, holds })
 }
 
 fn plan(edit rng: Rng, roster: Roster) -> List<Car> {
@@ -86,7 +93,7 @@ fn paint_order(edit rng: Rng, planned: [Car], batch: Size) -> List<Car> {
 }
 
 // The shortages are spread over the shift, and each is announced a few takts before its car would
-// have left. The first is already known at the handover.
+// have left. The first is already known when the shift begins.
 fn shortages(edit rng: Rng, painted: [Car], count: Size) -> List<Hold> {
   parts = ["wiring harness", "seats", "control unit", "windscreen"]
   var holds = List<Hold>()

@@ -1,6 +1,6 @@
 // What can be known of a shift from the controller's desk.
 import ./cars { Car }
-import ./shift { Handover, Shift }
+import ./shift { StartingBoard, Shift }
 import ./spacing { longest_run }
 
 // The paint shop announces its cars this many takts ahead.
@@ -23,7 +23,7 @@ pub fn known(shift: Shift) -> Shift {
   claim every car in result.coming { car.ready <= shift.takt + notice_takts }
   claim every hold in result.holds { hold.from <= shift.takt }
 
-  Shift(Handover {
+  Shift(StartingBoard {
     limits: shift.limits,
     places: shift.lanes.first()?.places else 1,
     lanes: shift.lanes.map(lane => lane.cars()),
@@ -45,11 +45,11 @@ pub fn nearby(shift: Shift) -> Shift {
 
 // The same cars and holds in a later takt, if the line stands still until then.
 pub fn later(take shift: Shift, takt: Int) -> Shift {
-  Shift(Handover { ..as_it_stands(shift), takt })
+  Shift(StartingBoard { ..as_it_stands(shift), takt })
 }
 
-fn as_it_stands(shift: Shift) -> Handover {
-  Handover {
+fn as_it_stands(shift: Shift) -> StartingBoard {
+  StartingBoard {
     limits: shift.limits,
     places: shift.lanes.first()?.places else 1,
     lanes: shift.lanes.map(lane => lane.cars()),

@@ -44,8 +44,8 @@ pub fn Rerun.take_turn(edit self) -> Bool {
 }
 
 // With one place there's nothing to choose, so this needs no adviser.
-pub fn without_buffer(setup: Setup, lifts: [Lift]) -> Shift {
-  var rerun = Rerun(opening.without_buffer(setup), lifts)
+pub fn work_without_buffer(setup: Setup, lifts: [Lift]) -> Shift {
+  var rerun = Rerun(opening.begin_without_buffer(setup), lifts)
   while rerun.pass_car_on() {}
   rerun.shift
 }

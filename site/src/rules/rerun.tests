@@ -7,7 +7,7 @@ fn takts(shift: Shift) -> List<(Int, Int)> { shift.releases.map(it => (it.car.nu
 
 test "with no buffer, the parked cars go in row order, and then the paint shop's" {
   setup = with_sheet(headings + "4,paint,,9,9\n1,B,,9\n9,sent\n2,A,,9,,5\n3,B,,9")
-  expect takts(without_buffer(setup, [])) == [(1, 1), (2, 5), (3, 6), (4, 9)]
+  expect takts(work_without_buffer(setup, [])) == [(1, 1), (2, 5), (3, 6), (4, 9)]
 }
 
 test "an open hold ends when it was first lifted, and any other when the sheet says" {
@@ -18,7 +18,7 @@ test "an open hold ends when it was first lifted, and any other when the sheet s
   ]
   found = lifts(setup, Logbook { setup, moves }.replay())
   expect found == [Lift { number: 1, takt: 4 }, Lift { number: 2, takt: 1 }]
-  expect takts(without_buffer(setup, found)) == [(1, 4), (2, 5), (3, 20)]
+  expect takts(work_without_buffer(setup, found)) == [(1, 4), (2, 5), (3, 20)]
 
   var rival = Rerun(opening.begin_shift(setup), found)
   while rival.take_turn() {}
@@ -30,11 +30,11 @@ test "an open hold ends when it was first lifted, and any other when the sheet s
 
 test "a rerun stops at an open hold that was never lifted" {
   setup = with_sheet(headings + "1,A,,9\n2,A,,9,,open\n3,B,,9")
-  expect numbers(without_buffer(setup, []).line) == [1]
+  expect numbers(work_without_buffer(setup, []).line) == [1]
 }
 
 test "made-up cars go with no buffer just as the adviser would send them" (setup: Setup) {
-  var advised = opening.without_buffer(Setup { ..setup, sheet: none })
+  var advised = opening.begin_without_buffer(Setup { ..setup, sheet: none })
   while adviser.take_turn(edit advised) {}
-  expect without_buffer(Setup { ..setup, sheet: none }, []).releases == advised.releases
+  expect work_without_buffer(Setup { ..setup, sheet: none }, []).releases == advised.releases
 }

@@ -4,7 +4,7 @@ import ./alerts
 import ./cars { Car, Option }
 import ./holds { Hold }
 import ./moves { Move }
-import ./shift { Handover, Shift }
+import ./shift { StartingBoard, Shift }
 import ./setup { Setup, largest_side, smallest_side }
 import ./sheet_reader
 import ./spacing { Limit, Limits, longest_run }
@@ -41,7 +41,7 @@ pub fn board(
   places: Size = 3,
   judged_by: Limits = limits,
 ) -> Shift {
-  Shift(Handover {
+  Shift(StartingBoard {
     limits: judged_by,
     places,
     lanes: List.filled_by(lanes.size, at => cars(lanes[at], first: 11 + 10 * at)),
@@ -66,7 +66,14 @@ pub fn random_board(seed: Int) -> Shift {
   for at, edit car in coming { car.ready = at + 2 - already_painted }
 
   holds = rng.sample([11, 12, 21, 91, 92], 2).map(number => held(number, until: rng.below(5)))
-  Shift(Handover { limits, places: 2, lanes, coming, line: random_cars(edit rng, 4, 1), holds })
+  Shift(StartingBoard {
+    limits,
+    places: 2,
+    lanes,
+    coming,
+    line: random_cars(edit rng, 4, 1),
+    holds,
+  })
 }
 
 // A board with any buffer and limits that a controller can choose. Some of its holds have ended and
@@ -104,7 +111,7 @@ pub fn varied_board(seed: Int) -> Shift {
   }
 
   line = random_cars(edit rng, rng.between(0, 10), 1, demand)
-  Shift(Handover { limits: chosen, places, lanes, coming, line, holds })
+  Shift(StartingBoard { limits: chosen, places, lanes, coming, line, holds })
 }
 
 pub fn random_limit(edit rng: Rng) -> Limit {

@@ -3,7 +3,7 @@ import json { Json }
 import unicode
 import ./cars { Car }
 import ./holds { Hold, is_held }
-import ./shift { Handover, Shift }
+import ./shift { StartingBoard, Shift }
 import ./spacing { Limits }
 
 pub const most_cars = 600
@@ -99,7 +99,7 @@ pub fn begin_shift(rows: [Row], lanes: Size, places: Size, limits: Limits) -> Sh
     is_held(result.holds, number, takt) == (takt >= 1 and has_hold(rows, number, takt))
   }
 
-  Shift(Handover {
+  Shift(StartingBoard {
     limits,
     places,
     lanes: List.filled_by(lanes, lane => cars_in(rows, :lane(lane))),
@@ -110,9 +110,9 @@ pub fn begin_shift(rows: [Row], lanes: Size, places: Size, limits: Limits) -> Sh
 }
 
 // The same cars with one place between paint and assembly. The parked ones come first.
-pub fn without_buffer(rows: [Row], limits: Limits) -> Shift {
+pub fn begin_without_buffer(rows: [Row], limits: Limits) -> Shift {
   parked = rows.filter(row => row.place is :lane(_)).map(row => row.car)
-  Shift(Handover {
+  Shift(StartingBoard {
     limits,
     places: 1,
     lanes: [[]],

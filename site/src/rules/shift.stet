@@ -81,8 +81,9 @@ pub type Shift {
     every it in old @holds { @holds.has(it) }
   }
 
-// How things stand when a controller takes over. Each lane's cars are listed front first.
-pub data Handover {
+// What a Shift begins with, be it the controller's or a copy to plan with. Each lane's cars are
+// listed front first.
+pub data StartingBoard {
   limits: Limits,
   places: Size,
   lanes: List<List<Car>>,
@@ -92,23 +93,23 @@ pub data Handover {
   takt: Int = 1,
 }
 
-pub fn Shift.new(take handover: Handover) -> Shift {
-  require handover.places > 0
-  require every cars in handover.lanes { cars.size <= handover.places }
+pub fn Shift.new(take board: StartingBoard) -> Shift {
+  require board.places > 0
+  require every cars in board.lanes { cars.size <= board.places }
 
   // Each lane's cars count as having entered it in the order that they're listed.
-  claim result.lanes.size == handover.lanes.size
+  claim result.lanes.size == board.lanes.size
   claim every at, lane in result.lanes {
-    lane.entered == handover.lanes[at] and lane.gone == 0 and lane.places == handover.places
+    lane.entered == board.lanes[at] and lane.gone == 0 and lane.places == board.places
   }
 
   // No hold is forgotten, and the last shift's cars all count toward the limits.
-  claim result.holds == handover.holds
-  claim result.line == handover.line and result.releases.is_empty()
-  claim result.limits == handover.limits
-  claim result.coming == handover.coming and result.takt == handover.takt
+  claim result.holds == board.holds
+  claim result.line == board.line and result.releases.is_empty()
+  claim result.limits == board.limits
+  claim result.coming == board.coming and result.takt == board.takt
 
-  Handover { limits, places, lanes: parked, coming, line, holds, takt } = take handover
+  StartingBoard { limits, places, lanes: parked, coming, line, holds, takt } = take board
   lanes = parked.map(cars => Lane(places, cars))
   Shift { limits, takt, coming, lanes, holds, inherited: line.size, line, releases: [] }
 }

@@ -5,12 +5,12 @@ import ../rules/lanes { letter }
 import ../session
 import ./car { CarWithOptions }
 
-// The number of the car that was picked up.
-var lifted: Int? = none
+// The number of the car that's being dragged.
+var picked_up: Int? = none
 var lane_under_pointer: Size? = none
 
 live drag = dragging.drag<Int>(
-  on.lift: (@lifted, @lane_under_pointer) = (value, find_lane()),
+  on.lift: (@picked_up, @lane_under_pointer) = (value, find_lane()),
   on.follow: @lane_under_pointer = find_lane(),
   on.drop: put_down(),
   on.cancel: let_go(),
@@ -18,7 +18,7 @@ live drag = dragging.drag<Int>(
 
 // If that car is parked some other way during the drag, the next one mustn't be dropped in its
 // place.
-pub live is_carrying = @lifted is some(number) and session.shift.arriving()?.number == number
+pub live is_carrying = @picked_up is some(number) and session.shift.arriving()?.number == number
 pub live target: Size? = if @is_carrying { @lane_under_pointer } else { none }
 
 pub fn pick_up(number: Int, handle: EventHandle) { @drag.begin(number, handle, on_handle: true) }
@@ -40,7 +40,7 @@ fn put_down() {
 
 pub fn let_go() {
   @drag.stop()
-  (@lifted, @lane_under_pointer) = (none, none)
+  (@picked_up, @lane_under_pointer) = (none, none)
 }
 
 pub view CarriedCar() {

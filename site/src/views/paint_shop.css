@@ -57,7 +57,7 @@ header p {
   user-select: none;
 }
 
-.lifted { opacity: 0.3 }
+.picked-up { opacity: 0.3 }
 
 @media (max-width: 760px) {
   header { flex-wrap: wrap; gap: 0 12px }

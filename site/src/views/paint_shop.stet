@@ -23,7 +23,7 @@ pub view PaintShop() {
         <li
           class.wet={it.car.ready > @takt}
           class.arriving={is_arriving}
-          class.lifted={is_arriving and carrying.is_carrying}
+          class.picked-up={is_arriving and carrying.is_carrying}
           style.--place={place}
           on.pointerdown={if is_arriving { carrying.pick_up(it.car.number, event.handle) }}
         >

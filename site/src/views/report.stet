@@ -9,7 +9,7 @@ pub view Report() {
   var advised: Score? = none
   live yours = score.of(session.shift)
   live lifts = rerun.lifts(session.setup, session.shift)
-  live unbuffered = score.of(rerun.without_buffer(session.setup, @lifts))
+  live unbuffered = score.of(rerun.work_without_buffer(session.setup, @lifts))
 
   // A whole shift is too much work for one frame, so the page gets a turn between moves.
   task play_as_adviser {
