@@ -17,7 +17,7 @@ pub fn is_breach_unavoidable(shift: Shift) -> Bool {
 
   claim if result { every_front_breaches }
 
-  // way_out.stet proves that this is just when the real moves can't get round the breach.
+  // way_out_proof.stet proves that this is just when the real moves can't get round the breach.
   claim if result { not way_out.exists(shift) }
   claim if shift.has_car_to_release() { result == not way_out.exists(shift) }
 

@@ -44,55 +44,3 @@ spec fn can_get_through(shift: Shift, at: Int) -> Bool {
 spec fn has_way_out(shift: Shift) -> Bool {
   has_clean_front(shift) or any at in 0..shift.coming.size { can_get_through(shift, at) }
 }
-
-// The page never calls the next two functions. They make real moves, which a claim can't, and are
-// proved to return true on every board.
-
-// No way out is missed. If there's said to be none, then wherever the arriving cars are parked, and
-// however many, the rules refuse a release with no breach.
-pub fn none_is_missed(take shift: Shift, parkings: [Size], released: Size) -> Bool {
-  claim result
-
-  if exists(shift) { return true }
-  for lane in parkings {
-    invariant not has_way_out(shift)
-
-    spec before = shift
-    shift.park(lane) catch _ { continue }
-    proof parking_makes_none(before, shift, lane)
-  }
-
-  shift.release(released, []) catch _ { return true }
-  false
-}
-
-// Each way out is real. Parking like this leads to a release that the rules allow with no breach.
-pub fn each_is_real(take shift: Shift) -> Bool {
-  claim succeeds and result
-  claim terminates
-
-  if not exists(shift) { return true }
-  loop {
-    invariant has_way_out(shift)
-    decreases shift.coming.size
-
-    for at, lane in shift.lanes {
-      if shift.can_release(at) and shift.breaches(lane.cars()[0]).is_empty() {
-        return is_released_cleanly(shift, at)
-      }
-    }
-
-    prove not has_clean_front(shift)
-    empty = shift.lanes.find_where(lane => lane.is_empty()) else return false
-    car = shift.coming.first() else return false
-    var chosen = empty
-    if not is_fit_to_go(shift, car) {
-      prove shift.free_places() > shift.lanes[empty].places
-      chosen = other_lane_with_room(shift, empty) else return false
-    }
-
-    spec before = shift
-    shift.park(chosen)
-    proof parking_keeps_it(before, shift, chosen, empty)
-  }
-}
