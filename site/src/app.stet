@@ -4,7 +4,7 @@ import widgets/toasts
 import widgets/tooltips
 import ./advice
 import ./commands
-import ./rules/moves { Logbook }
+import ./rules/logbook { Logbook }
 import ./session
 import ./views/advice_panel { AdvicePanel }
 import ./views/assembly { Assembly }

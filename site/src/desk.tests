@@ -12,7 +12,8 @@
 // A car is due in the takt that's 103 less than its number.
 import json
 import test_tabs { BrowserTab, css, open_tab }
-import ./rules/moves { Logbook, Move }
+import ./rules/logbook { Logbook }
+import ./rules/moves { Move }
 import ./rules/setup { Setup }
 
 // Opens the page partway through a shift.

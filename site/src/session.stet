@@ -4,7 +4,8 @@ import extra/undo { History }
 import widgets/toasts
 import ./rules/cars { Car, Option }
 import ./rules/lanes { letter }
-import ./rules/moves { Logbook, Move, read_logbook }
+import ./rules/logbook { Logbook, read_logbook }
+import ./rules/moves { Move }
 import ./rules/setup { Setup }
 import ./rules/shift { Refusal }
 

@@ -2,7 +2,7 @@
 import json
 import test_tabs { BrowserTab, css, open_tab, wait }
 import ./desk { lane, open_shift, release, score, toasts_say }
-import ./rules/moves { Logbook }
+import ./rules/logbook { Logbook }
 import ./rules/setup { Setup }
 
 with test_tabs

@@ -3,7 +3,8 @@ import ./adviser
 import ./alerts
 import ./cars { Option }
 import ./forecast
-import ./moves { Logbook, Move, read_logbook }
+import ./logbook { Logbook, read_logbook }
+import ./moves { Move }
 import ./opening
 import ./samples {
   every_column_sheet, long_sheet, numbers, random_move, takt_2_handover, until_stuck, with_sheet,

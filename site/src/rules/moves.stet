@@ -2,8 +2,6 @@
 import json { Json }
 import ./cars { Car, Option }
 import ./holds { is_held }
-import ./opening
-import ./setup { Setup }
 import ./shift { Shift }
 
 part moves_proof
@@ -23,12 +21,12 @@ pub type Move =
 pub Move is Json
 
 // The lane and the breaches of each release that has been made.
-spec fn sent(shift: Shift) -> [(Size, List<Option>)] {
+pub spec fn sent(shift: Shift) -> [(Size, List<Option>)] {
   shift.releases.map(it => (it.lane, it.breaches))
 }
 
 // The same, of each release that these moves ask for.
-spec fn asked(moves: [Move]) -> [(Size, List<Option>)] {
+pub spec fn asked(moves: [Move]) -> [(Size, List<Option>)] {
   moves.flat_map(move => if move is :release(lane, accepted) { [(lane, accepted)] } else { [] })
 }
 
@@ -80,48 +78,4 @@ pub fn Move.make(self, edit shift: Shift) {
     :lift_hold(number) => shift.lift_hold(number)
     :repaint(number) => shift.repaint(number)
   }
-}
-
-// This is all that's saved of a shift. The board is rebuilt by making the moves again, so even
-// storage that was edited by hand can't break a rule.
-pub data Logbook { setup: Setup = Setup {}, moves: List<Move> = [] }
-
-pub Logbook is Json
-
-pub fn Logbook.replay(self) -> Shift {
-  // Every breach on the board was named by a move in the logbook.
-  claim if succeeds {
-    sent(result) == asked(@moves) and result.limits == @setup.limits
-  }
-
-  // No move is left out, so a hold that was placed isn't forgotten.
-  claim if succeeds {
-    Move.make.calls.size == @moves.size and every move in @moves { Move.make(move) returned _ }
-  }
-
-  // A finished shift has sent just the cars that it began with, each as often as it was there.
-  claim if succeeds and result.is_over() {
-    every number: Int {
-      result.releases.count(it => it.car.number == number)
-        == opening.begin_shift(@setup).copies_of(number)
-    }
-  }
-
-  var shift = opening.begin_shift(@setup)
-  for move in @moves { move.make(edit shift) }
-  shift
-}
-
-// Returns none if the text isn't a logbook, or has a move that the rules refuse.
-pub fn read_logbook(text: Str) -> Logbook? {
-  logbook = try json.try_decode<Logbook>(text)
-  _ = logbook.replay() catch _ { return none }
-  logbook
-}
-
-test "a logbook reads back, unless one of its moves is impossible" {
-  fair = Logbook { moves: [:park(4), :hold(110), :lift_hold(110)] }
-  expect read_logbook(json.encode(fair)) == fair
-  expect read_logbook(json.encode(Logbook { moves: [:park(4), :park(4)] })) is none
-  expect read_logbook(`{"setup":{"lanes":0}}`) is none
 }

@@ -1,4 +1,4 @@
-import ./moves { Logbook }
+import ./logbook { Logbook }
 import ./samples { numbers, with_sheet }
 
 const headings = "car,place,options,due,ready,held\n"

@@ -6,6 +6,13 @@ import ./setup { Roster }
 
 const oldest_save = `{"setup":{"roster":"early","book":1,"lanes":2,"places":2,"limits":{"sunroof":{"most":1,"run":3},"tow_bar":{"most":1,"run":4},"hybrid":{"most":2,"run":5},"leather":{"most":1,"run":2}}},"moves":[{"hold":112},{"park":0},"wait",{"lift_hold":112},{"park":1},{"release":[1,[]]},{"release":[1,[]]},{"lift_hold":108},{"release":[0,[]]},{"release":[0,["sunroof","hybrid"]]}]}`
 
+test "a logbook reads back, unless one of its moves is impossible" {
+  fair = Logbook { moves: [:park(4), :hold(110), :lift_hold(110)] }
+  expect read_logbook(json.encode(fair)) == fair
+  expect read_logbook(json.encode(Logbook { moves: [:park(4), :park(4)] })) is none
+  expect read_logbook(`{"setup":{"lanes":0}}`) is none
+}
+
 test "a shift that was saved before there were sheets, open holds or repaints reads back" {
   shift = (read_logbook(oldest_save) else panic("it can't be read")).replay()
   expect shift.releases.map(it => (it.takt, it.car.number, it.breaches.size))
