@@ -68,9 +68,8 @@ fn straight_through(take shift: Shift) -> Plan? {
   while not shift.is_over() {
     var move: Move = if shift.must_wait() { :wait } else { :park(0) }
     if shift.lanes.find_where(lane => not lane.is_empty()) is some(at) {
-      car = shift.lanes[at].cars()[0]
-      if shift.is_held(car) or car.lateness(shift.takt) > 0 { return none }
-      if not shift.breaches(car).is_empty() { return none }
+      is_late = shift.lanes[at].cars()[0].lateness(shift.takt) > 0
+      if is_late or not shift.can_release_cleanly(at) { return none }
       move = :release(at, [])
     }
 
@@ -156,18 +155,19 @@ fn parks(shift: Shift) -> List<Move> {
 
 // A breach is only considered if no front car can leave without one.
 fn departures(shift: Shift) -> List<Move> {
-  var clean = List<Move>(), breaching = List<Move>()
-  for at, lane in shift.lanes {
-    if not shift.can_release(at) { continue }
-    breaches = shift.breaches(lane.cars()[0])
-    if breaches.is_empty() {
-      clean.push(:release(at, []))
-    } else {
-      breaching.push(:release(at, breaches))
-    }
+  if shift.must_wait() { return [:wait] }
+
+  var found = List<Move>()
+  for lane in 0..shift.lanes.size {
+    if shift.can_release_cleanly(lane) { found.push(:release(lane, [])) }
   }
 
-  if not clean.is_empty() { clean } else if shift.must_wait() { [:wait] } else { breaching }
+  if not found.is_empty() { return found }
+  for at, lane in shift.lanes {
+    if shift.can_release(at) { found.push(:release(at, shift.breaches(lane.cars()[0]))) }
+  }
+
+  found
 }
 
 fn make(move: Move, edit shift: Shift) {

@@ -223,6 +223,18 @@ pub fn Shift.needs_lift(self) -> Bool {
 // The limits that this car would breach if it were the next to go.
 pub fn Shift.breaches(self, car: Car) -> List<Option> { spacing.breaches(@line, car, @limits) }
 
+// Whether this car could go next within every limit, if it were at a front.
+pub fn Shift.is_fit_to_go(self, car: Car) -> Bool {
+  not @is_held(car) and @breaches(car).is_empty()
+}
+
+// Whether a lane's front car can leave now, within every limit.
+pub fn Shift.can_release_cleanly(self, lane: Size) -> Bool {
+  claim result == (@can_release(lane) and @breaches(@lanes[lane].cars()[0]).is_empty())
+
+  lane < @lanes.size and @lanes[lane].front() is some(car) and @is_fit_to_go(car)
+}
+
 // Moves the arriving car to the back of a lane.
 pub fn Shift.park(edit self, lane: Size) {
   claim succeeds == old @can_park(lane)

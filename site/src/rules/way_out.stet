@@ -7,15 +7,16 @@ part way_out_proof
 pub fn exists(shift: Shift) -> Bool {
   claim result == has_way_out(shift)
 
-  for at, lane in shift.lanes {
-    if shift.can_release(at) and shift.breaches(lane.cars()[0]).is_empty() { return true }
-  }
-
-  within_reach(shift).any(car => is_fit_to_go(shift, car))
+  clean_lane(shift) is not none or within_reach(shift).any(car => shift.is_fit_to_go(car))
 }
 
-fn is_fit_to_go(shift: Shift, car: Car) -> Bool {
-  not shift.is_held(car) and shift.breaches(car).is_empty()
+// The first lane whose front car can leave within every limit.
+pub fn clean_lane(shift: Shift) -> Size? {
+  for lane in 0..shift.lanes.size {
+    if shift.can_release_cleanly(lane) { return lane }
+  }
+
+  none
 }
 
 // A car at the gate can get to the front of an empty lane, as long as the other lanes have room for

@@ -40,7 +40,7 @@ pub fn each_is_real(take shift: Shift) -> Bool {
     empty = shift.lanes.find_where(lane => lane.is_empty()) else return false
     car = shift.coming.first() else return false
     var chosen = empty
-    if not is_fit_to_go(shift, car) {
+    if not shift.is_fit_to_go(car) {
       prove shift.free_places() > shift.lanes[empty].places
       chosen = other_lane_with_room(shift, empty) else return false
     }
@@ -102,6 +102,6 @@ proof fn parking_keeps_it(before: Shift, after: Shift, lane: Size, empty: Size) 
   require is_parking(before, after, lane)
   require has_way_out(before) and not has_clean_front(before)
   require empty < before.lanes.size and before.lanes[empty].is_empty()
-  require (lane == empty) == is_fit_to_go(before, before.coming[0])
+  require (lane == empty) == before.is_fit_to_go(before.coming[0])
   claim has_way_out(after)
 }

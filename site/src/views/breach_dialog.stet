@@ -5,6 +5,7 @@ import ../rules/cars { Car, Option }
 import ../rules/forecast
 import ../rules/lanes { letter }
 import ../rules/shift { Shift }
+import ../rules/way_out
 import ../session
 import ./car { CarArt, OptionBadge }
 
@@ -32,7 +33,7 @@ pub view BreachDialog() {
       if is_unavoidable {
         "Every car that can leave now would breach a limit."
       } else {
-        {way_out(session.shift)}
+        {way_out_words(session.shift)}
       }
     </p>
     if cars_until_breach is some(count) and count > 1 {
@@ -67,15 +68,12 @@ fn keep_back() {
   session.keep_back()
 }
 
-fn way_out(shift: Shift) -> Text {
-  for at, lane in shift.lanes {
-    car = lane.front() else continue
-    if shift.can_release(at) and shift.breaches(car).is_empty() {
-      return "Car {car.number} in lane {letter(at)} could leave within every limit."
-    }
-  }
+fn way_out_words(shift: Shift) -> Text {
+  lane = way_out.clean_lane(shift)
+    else return "A car at the gate could go through an empty lane, and leave within every limit."
 
-  "A car at the gate could go through an empty lane, and leave within every limit."
+  car = shift.lanes[lane].cars()[0]
+  "Car {car.number} in lane {letter(lane)} could leave within every limit."
 }
 
 // The run that this car would end, with the cars that need the station picked out.
