@@ -31,7 +31,7 @@ pub fn is_breach_unavoidable(shift: Shift) -> Bool {
 
   // The arriving cars might all be parked behind held ones, so that the line waits for a better
   // car.
-  is_all_known = outlook.known(shift).coming.size == shift.coming.size
+  is_all_known = shift.coming.all(car => outlook.is_announced(shift, car))
   var search = Search {
     last_known_takt: if is_all_known { none } else { shift.takt + outlook.notice_takts },
   }

@@ -6,12 +6,13 @@ import ./lanes { letter }
 import ./records { Column }
 import ./sheet { Lack, Place, Row, has_hold, last_takt, listed_in }
 import ./shift { Shift }
-import ./spacing { longest_run }
+import ./spacing { longest_run, recent }
 
 part handing_over_proof
 
 pub fn rows(shift: Shift) -> List<Row> {
-  claim lists(result, :sent, latest(shift), shift) and lists(result, :paint, shift.coming, shift)
+  claim lists(result, :sent, recent(shift.line), shift)
+    and lists(result, :paint, shift.coming, shift)
   claim every at, lane in shift.lanes { lists(result, :lane(at), lane.cars(), shift) }
   claim every number: Int, takt: Int {
     takt < 1
@@ -19,7 +20,7 @@ pub fn rows(shift: Shift) -> List<Row> {
         == (is_waiting(shift, number) and stays_held(shift, number, takt))
   }
 
-  var found = rows_at(shift, latest(shift), :sent)
+  var found = rows_at(shift, recent(shift.line), :sent)
   for at, lane in shift.lanes {
     invariant has_first_lanes(found, at, shift)
 
@@ -32,9 +33,6 @@ pub fn rows(shift: Shift) -> List<Row> {
   proof joining_adds_up(found, more)
   found + more
 }
-
-// No limit reaches further back than these cars.
-fn latest(shift: Shift) -> [Car] { shift.line[max(shift.line.size - longest_run, 0)..] }
 
 fn rows_at(shift: Shift, cars: [Car], place: Place) -> List<Row> {
   claim lists(result, place, cars, shift)

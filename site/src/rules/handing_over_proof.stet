@@ -67,7 +67,7 @@ spec fn stays_held(shift: Shift, number: Int, takt: Int) -> Bool {
 
 // The rows so far have the line and the first `count` lanes, and nothing else.
 spec fn has_first_lanes(found: [Row], count: Int, shift: Shift) -> Bool {
-  lists(found, :sent, latest(shift), shift)
+  lists(found, :sent, recent(shift.line), shift)
     and listed_in(found, :paint).is_empty()
     and (every at, lane in shift.lanes {
       if at < count {

@@ -28,9 +28,19 @@ pub fn Limits.of(self, option: Option) -> Limit {
   }
 }
 
+// The line's last `count` cars, or all of them if it has fewer.
+pub fn last_cars(line: [Car], count: Size) -> [Car] {
+  claim result.size == min(count, line.size) and result == line[line.size - result.size..]
+
+  line[max(line.size - count, 0)..]
+}
+
+// The part of the line that still matters, since no limit reaches further back.
+pub fn recent(line: [Car]) -> [Car] { last_cars(line, longest_run) }
+
 // How many of the line's last `length` cars have the option.
 pub fn load(line: [Car], option: Option, length: Size) -> Int {
-  line[max(line.size - length, 0)..].count(car => car.has(option))
+  last_cars(line, length).count(car => car.has(option))
 }
 
 // Whether one more car with this option would be too many.

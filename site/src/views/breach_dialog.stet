@@ -5,6 +5,7 @@ import ../rules/cars { Car, Option }
 import ../rules/forecast
 import ../rules/lanes { letter }
 import ../rules/shift { Shift }
+import ../rules/spacing
 import ../rules/way_out
 import ../session
 import ./car { CarArt, OptionBadge }
@@ -79,8 +80,7 @@ fn way_out_words(shift: Shift) -> Text {
 // The run that this car would end, with the cars that need the station picked out.
 view CrowdedRun(car: Car, option: Option) {
   live limit = session.shift.limits.of(option)
-  live line = session.shift.line + [car]
-  live run: List<Car> = @line[max(@line.size - @limit.run, 0)..]
+  live run: List<Car> = spacing.last_cars(session.shift.line, @limit.run - 1) + [car]
 
   <figure data-option={option.name}>
     <figcaption>

@@ -1,6 +1,6 @@
 // The queue of cars coming out of the paint shop.
 import ../rules/alerts
-import ../rules/outlook { notice_takts }
+import ../rules/outlook
 import ../session
 import ./car { WaitingCar }
 import ./carrying
@@ -8,7 +8,7 @@ import ./carrying
 pub view PaintShop() {
   live takt = session.shift.takt
   live coming = alerts.in_paint_shop(session.shift)
-  live announced = @coming.filter(it => it.car.ready <= @takt + notice_takts)
+  live announced = @coming.filter(it => outlook.is_announced(session.shift, it.car))
   live painted = @coming.count(it => it.car.ready <= @takt)
 
   <section class="panel paint-shop" aria-labelledby="paint-shop">
