@@ -7,6 +7,9 @@ const per_breach = 1000
 const per_idle_takt = 400
 const per_late_takt = 10
 
+// A breach costs this much less for each takt that it's put off, since a better way may turn up.
+const per_takt_put_off = 30
+
 // For each car behind an open hold, since it may never get out.
 const per_stranded_car = 2000
 
@@ -25,16 +28,17 @@ pub fn cost(shift: Shift, start: Int) -> Int {
   idle_takts = shift.takt - start - shift.releases.size
   var total = idle_takts * per_idle_takt
   for release in shift.releases {
-    // A later breach costs a little less, since a better way may have turned up by then.
-    total += release.breaches.size * (per_breach - 30 * (release.takt - start))
+    total += release.breaches.size * (per_breach - per_takt_put_off * (release.takt - start))
     total += release.car.lateness(release.takt) * per_late_takt
   }
 
+  queues = shift.lanes.map(lane => queue_in(lane, shift))
+
   // A late car costs as much at the gate as at a lane's front, or blocking a lane would hide it.
   total
-    + shift.lanes.sum(lane => trouble_in(lane, shift))
+    + queues.sum(queue => trouble_in(queue, shift.takt))
     + shift.coming.sum(car => car.lateness(shift.takt)) * (per_late_takt + per_takt_out_of_order)
-    + takts_lost_to_traps(shift) * per_idle_takt
+    + takts_lost_to_traps(queues, shift) * per_idle_takt
     + Option.all.sum(option => pressure(shift, option))
 }
 
@@ -47,15 +51,39 @@ fn pressure(shift: Shift, option: Option) -> Int {
   room * room * per_room_squared / (limit.most * limit.most)
 }
 
-fn trouble_in(lane: Lane, shift: Shift) -> Int {
-  var total = 0, earliest = shift.takt, latest_due = 0, is_blocked = false
+// A waiting car is `free` from the takt when its own hold is over, and its way is `clear` from the
+// takt when those ahead of it are. Each is none if that waits on an open hold, which may never end.
+data Wait { car: read Car, free: Int?, clear: Int? }
+
+// A lane's cars, front first, and when the way will be clear for one that's parked behind them.
+data Queue { waits: List<Wait>, clear: Int? }
+
+fn queue_in(lane: Lane, shift: Shift) -> Queue {
+  var queue = Queue { waits: [], clear: shift.takt }
   for car in lane.cars() {
-    hold = shift.hold_on(car)
-    if hold?.until is some(end) { earliest = max(earliest, end) }
-    if hold?.is_open() == true {
-      is_blocked = true
-    } else if is_blocked {
-      total += per_stranded_car
+    free = free_from(shift, car)
+    queue.waits.push(Wait { car, free, clear: queue.clear })
+    queue.clear = later_of(queue.clear, free)
+  }
+
+  queue
+}
+
+fn free_from(shift: Shift, car: Car) -> Int? {
+  hold = shift.hold_on(car) else return shift.takt
+  hold.until
+}
+
+fn later_of(one: Int?, other: Int?) -> Int? { max(try one, try other) }
+
+// What a lane's cars will cost if they leave one in each takt, as soon as their timed holds allow.
+fn trouble_in(queue: Queue, takt: Int) -> Int {
+  var total = 0, earliest = takt, latest_due = 0
+  for wait in queue.waits {
+    car = wait.car
+    if wait.free is some(free) {
+      earliest = max(earliest, free)
+      if wait.clear is none { total += per_stranded_car }
     }
 
     latest_due = max(latest_due, car.due)
@@ -70,32 +98,22 @@ fn trouble_in(lane: Lane, shift: Shift) -> Int {
 
 // Once the free cars have run out, the line stands still. This counts the takts of that which could
 // have been filled by cars that are trapped behind a hold.
-fn takts_lost_to_traps(shift: Shift) -> Int {
-  // For each car, the takt when its own hold is over, and the takt when its way is clear.
-  var waits = List<(Int, Int)>(), first_clear = Int.max_value()
-  for lane in shift.lanes {
-    var clear = shift.takt
-    for car in lane.cars() {
-      free = free_from(shift, car)
-      waits.push((free, clear))
-      clear = max(clear, free)
-    }
+fn takts_lost_to_traps(queues: [Queue], shift: Shift) -> Int {
+  // The cars that are coming can all go through whichever lane is clear first.
+  first_clear = queues.filter_map(queue => queue.clear).min()
+  waits = queues.flat_map(queue => queue.waits)
+    + shift.coming.map(car => Wait { car, free: free_from(shift, car), clear: first_clear })
+  run_out = shift.takt + waits.count(wait => later_of(wait.free, wait.clear) == shift.takt)
 
-    first_clear = min(first_clear, clear)
-  }
-
-  for car in shift.coming { waits.push((free_from(shift, car), first_clear)) }
-  run_out = shift.takt + waits.count(((free, clear)) => max(free, clear) == shift.takt)
+  // The empty takts begin at `run_out`, and the first `lost` of them have been put down to earlier
+  // cars. This car could fill the next one, or a later one if its own hold lasts longer. If it will
+  // still be trapped then, that takt is lost too.
   var lost = 0
-  for (free, clear) in waits {
-    if clear > max(free, run_out + lost) { lost += 1 }
+  for wait in waits {
+    could_fill = later_of(run_out + lost, wait.free) else continue
+    is_clear_in_time = wait.clear is some(clear) and clear <= could_fill
+    if not is_clear_in_time { lost += 1 }
   }
 
   lost
-}
-
-// An open hold may never end.
-fn free_from(shift: Shift, car: Car) -> Int {
-  hold = shift.hold_on(car) else return shift.takt
-  hold.until else Int.max_value()
 }
