@@ -16,6 +16,7 @@ live current = if @is_shown { adviser.advise(session.shift) } else { Advice {} }
 live has_next_move = @current.next is not none
 
 pub live park = @current.park
+pub live delay = @current.delay
 pub live plan = @current.releases
 
 // It's none if the line will have to wait first.

@@ -2,11 +2,12 @@
 import ./costs
 import ./moves { Move }
 import ./outlook
+import ./parking { Delay }
 import ./shift { Release, Shift }
 
 pub const takts_ahead = 6
 
-// How many of the most promising plans are followed further after each move.
+// How many of the most promising attempts are followed further after each move.
 const beam_width = 32
 
 // How many of those may release the same cars in the same order.
@@ -15,6 +16,8 @@ const most_alike = 4
 pub data Advice {
   // The lane for the arriving car, if there's one that should be parked.
   park: Size? = none,
+  // Why the arriving car should stay at the gate, if there's room for it and it should.
+  delay: Delay? = none,
   // The cars to send, in order, once the arriving ones have been parked. There are none for the
   // takts in which the line has to wait.
   releases: List<Release> = [],
@@ -22,35 +25,49 @@ pub data Advice {
   next: Move? = none,
 }
 
-type Plan { shift: Shift, moves: List<Move> = [], cost: Int = 0 }
+// The moves for the next few takts, and the releases that they come to. `delay` says why the
+// arriving car is left at the gate, if that's how they begin.
+type Plan { moves: List<Move> = [], releases: List<Release> = [], delay: Delay? = none }
 
 pub fn advise(shift: Shift) -> Advice {
-  if shift.needs_lift() { return Advice {} }
+  plan = decide(shift)
+  next = copy plan.moves.first() else return Advice {}
+  match next {
+    // Planning afresh from after the parking gives the same release as the next advice will, unless
+    // several cars are at the gate and that advice parks the others differently.
+    :park(lane) => Advice {
+      park: lane,
+      releases: best_plan(once_parked(shift, plan)).releases,
+      next,
+    }
+    :wait => Advice { releases: best_plan(shift).releases, next }
+    else => Advice { delay: plan.delay, releases: plan.releases, next }
+  }
+}
 
+// Makes the move that `advise` puts first. Returns false if there's none.
+pub fn take_turn(edit shift: Shift) -> ignorable Bool {
+  plan = decide(shift)
+  make(plan.moves.first() else return false, edit shift)
+  true
+}
+
+// A plan that begins with the move to make now. It only looks ahead if there's a choice, since a
+// search would find no move while the only cars left haven't been announced.
+fn decide(shift: Shift) -> Plan {
+  if shift.needs_lift() { return Plan {} }
+  if shift.must_wait() { Plan { moves: [:wait] } } else { best_plan(shift) }
+}
+
+// What's known of the shift, after the parking that the plan begins with.
+fn once_parked(shift: Shift, plan: Plan) -> Shift {
   var seen = outlook.known(shift)
-  plan = best_plan(seen)
-
-  // There's no plan while the only cars left haven't been announced.
-  next: Move? = if shift.must_wait() { :wait } else { copy plan.moves.first() }
-  some(:park(lane)) = next else return Advice { releases: plan.shift.releases, next }
-
-  // Planning afresh from after the parking gives the same release as the next advice will, unless
-  // several cars are at the gate and that advice parks the others differently.
   for move in plan.moves {
     if move is not :park(_) { break }
     make(move, edit seen)
   }
 
-  Advice { park: lane, releases: best_plan(seen).shift.releases, next }
-}
-
-// Makes the move that `advise` puts first. Returns false if there's none.
-pub fn take_turn(edit shift: Shift) -> ignorable Bool {
-  if shift.needs_lift() { return false }
-
-  next: Move? = if shift.must_wait() { :wait } else { copy best_plan(shift).moves.first() }
-  make(next else return false, edit shift)
-  true
+  seen
 }
 
 fn best_plan(shift: Shift) -> Plan {
@@ -63,8 +80,11 @@ fn best_plan(shift: Shift) -> Plan {
 fn straight_through(take shift: Shift) -> Plan? {
   if shift.lanes.count(lane => not lane.is_empty()) > 1 { return none }
 
-  var plan = Plan { shift }
+  // A car at the gate waits for the one in the lane to go.
+  is_delayed = shift.has_car_to_release()
+    and any lane in 0..shift.lanes.size { shift.can_park(lane) }
   end = shift.takt + takts_ahead
+  var moves = List<Move>()
   while not shift.is_over() {
     var move: Move = if shift.must_wait() { :wait } else { :park(0) }
     if shift.lanes.find_where(lane => not lane.is_empty()) is some(at) {
@@ -73,41 +93,48 @@ fn straight_through(take shift: Shift) -> Plan? {
       move = :release(at, [])
     }
 
-    if shift.takt < end {
-      make(move, edit plan.shift)
-      plan.moves.push(move)
-    }
-
+    if shift.takt < end { moves.push(move) }
     make(move, edit shift)
   }
 
-  plan
+  Plan {
+    moves,
+    releases: shift.releases.filter(it => it.takt < end),
+    delay: if is_delayed { :good_order } else { none },
+  }
 }
+
+// One way that the search has tried, with the shift that it leads to.
+type Attempt { shift: Shift, moves: List<Move> = [], cost: Int = 0 }
 
 // A beam search. In each takt it parks all that it should, and then releases or waits.
 fn search(shift: Shift) -> Plan {
-  var beam: List<Plan> = [Plan { shift }]
+  var beam: List<Attempt> = [Attempt { shift }]
   for _ in 0..takts_ahead {
-    while beam.any(plan => not parks(plan.shift).is_empty()) {
+    while beam.any(attempt => not parks(attempt.shift).is_empty()) {
       beam = extend(beam, shift.takt, parks)
     }
 
     beam = extend(beam, shift.takt, departures)
   }
 
-  beam[0]
+  Plan {
+    moves: beam[0].moves,
+    releases: beam[0].shift.releases,
+    delay: if parking.for_arriving(shift) is :delayed(delay) { delay } else { none },
+  }
 }
 
-// Follows each plan with each of its choices, and keeps the cheapest, best first.
-fn extend(beam: [Plan], start: Int, choices: fn(Shift) -> List<Move>) -> List<Plan> {
-  var longer = List<Plan>()
-  for plan in beam {
-    moves = choices(plan.shift)
-    if moves.is_empty() { longer.push(plan) }
+// Follows each attempt with each of its choices, and keeps the cheapest, best first.
+fn extend(beam: [Attempt], start: Int, choices: fn(Shift) -> List<Move>) -> List<Attempt> {
+  var longer = List<Attempt>()
+  for attempt in beam {
+    moves = choices(attempt.shift)
+    if moves.is_empty() { longer.push(attempt) }
     for move in moves {
-      var shift = copy plan.shift
+      var shift = copy attempt.shift
       make(move, edit shift)
-      longer.push(Plan { cost: costs.cost(shift, start), shift, moves: plan.moves + [move] })
+      longer.push(Attempt { cost: costs.cost(shift, start), shift, moves: attempt.moves + [move] })
     }
   }
 
@@ -116,41 +143,22 @@ fn extend(beam: [Plan], start: Int, choices: fn(Shift) -> List<Move>) -> List<Pl
 
 // Without a limit on look-alikes, the beam would fill up with one order of releases, parked for in
 // slightly different ways.
-fn most_promising(take plans: List<Plan>) -> List<Plan> {
-  plans.sort_by(plan => plan.cost)
-  var kept = List<Plan>(), alike = Map<List<Int>, Int>()
-  for plan in take plans {
+fn most_promising(take attempts: List<Attempt>) -> List<Attempt> {
+  attempts.sort_by(attempt => attempt.cost)
+  var kept = List<Attempt>(), alike = Map<List<Int>, Int>()
+  for attempt in take attempts {
     if kept.size == beam_width { break }
-    edit count = alike.get_or_insert(plan.shift.releases.map(it => it.car.number), 0)
+    edit count = alike.get_or_insert(attempt.shift.releases.map(it => it.car.number), 0)
     count += 1
-    if count <= most_alike { kept.push(plan) }
+    if count <= most_alike { kept.push(attempt) }
   }
 
   kept
 }
 
 fn parks(shift: Shift) -> List<Move> {
-  // Empty lanes are all alike, so one stands for the rest.
-  first_empty = shift.lanes.find_where(lane => lane.is_empty())
-  var clear = List<Move>(), blocked = List<Move>(), has_free_lane = false
-  for at, lane in shift.lanes {
-    if not shift.can_park(at) or (lane.is_empty() and at != first_empty) { continue }
-    if lane.cars().any(car => shift.has_open_hold(car)) {
-      blocked.push(:park(at))
-    } else {
-      clear.push(:park(at))
-      has_free_lane = has_free_lane or not lane.cars().any(car => shift.is_held(car))
-    }
-  }
-
-  // An open hold may never end. So cars that have one are kept together, and any other car only
-  // goes behind one if the rules leave no other move.
-  if not blocked.is_empty() and shift.has_open_hold(shift.coming[0]) { return blocked }
-
-  // Parking behind a hold brings no car to a front. It can still be done after a release, which may
-  // have made better room.
-  if not has_free_lane and shift.has_car_to_release() { return [] }
-  if clear.is_empty() { blocked } else { clear }
+  :in_one_of(lanes) = parking.for_arriving(shift) else return []
+  lanes.map(lane => :park(lane))
 }
 
 // A breach is only considered if no front car can leave without one.

@@ -144,6 +144,22 @@ test "it leaves a car at the gate rather than behind an open hold, while any oth
   expect advise(board(["-", "- - -"], coming: "-", holds: open + [held(21)])).park == 0
 }
 
+test "it says why it leaves a car at the gate, just when there's room for that car" {
+  (open, timed) = (held(11, until: none), held(21))
+  expect advise(board(["-", ""], coming: "-")).delay == :good_order
+  expect advise(board(["-", "-", "- - -"], coming: "-", holds: [open, timed])).delay
+    == :behind_timed_hold
+  expect advise(board(["-", "- - -"], coming: "-", holds: [open])).delay == :behind_open_hold
+
+  for shift in [
+    board(["", ""], coming: "-"),
+    board(["-", ""]),
+    board(["- - -", "- - -"], coming: "-"),
+  ] {
+    expect advise(shift).delay is none
+  }
+}
+
 test "it keeps the cars on open holds in one lane, and has no move once they're all that's left" {
   open = [held(21, until: none), held(91, until: none)]
   shift = worked(board(["", "-"], coming: "- -", holds: open))

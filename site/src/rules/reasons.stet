@@ -1,6 +1,7 @@
 // Says in a sentence what a recommended move does. The search has no reasons beyond its costs, so
 // these stick to facts that can be seen on the board.
 import ./cars { Option }
+import ./parking { Delay }
 import ./shift { Release, Shift }
 
 pub fn for_parking(shift: Shift, lane: Size) -> Text {
@@ -18,18 +19,10 @@ pub fn for_parking(shift: Shift, lane: Size) -> Text {
   }
 }
 
-// Why the arriving car should stay at the gate, though there's room for it.
-pub fn for_not_parking(shift: Shift) -> Text {
-  with_room = shift.lanes.filter(lane => lane.free_places() > 0)
-  if with_room.all(lane => lane.cars().any(car => shift.has_open_hold(car))) {
-    return "The only room is behind an open hold."
-  }
-
-  if with_room.all(lane => lane.cars().any(car => shift.is_held(car))) {
-    return "The only room is behind a held car."
-  }
-
-  "The cars are already in a good order."
+pub table for_not_parking(delay: Delay) -> Str {
+  :good_order        => "The cars are already in a good order."
+  :behind_timed_hold => "The only room is behind a held car."
+  :behind_open_hold  => "The only room is behind an open hold."
 }
 
 pub fn for_release(shift: Shift, release: Release) -> Text {

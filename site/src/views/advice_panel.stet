@@ -47,8 +47,8 @@ view ParkStep() {
       title="Park {car.number} in lane {letter(lane)}"
       reason={reasons.for_parking(shift, lane)}
     />
-  } else if any lane in 0..shift.lanes.size { shift.can_park(lane) } {
-    <Step title="Don't park yet" reason={reasons.for_not_parking(shift)}/>
+  } else if advice.delay is some(delay) {
+    <Step title="Don't park yet" reason={reasons.for_not_parking(delay)}/>
   } else if shift.arriving() is not none {
     <Step title="Nowhere to park" reason="Every lane is full."/>
   } else if shift.coming.is_empty() {
