@@ -32,13 +32,13 @@ pub fn cost(shift: Shift, start: Int) -> Int {
     total += release.car.lateness(release.takt) * per_late_takt
   }
 
-  queues = shift.lanes.map(lane => queue_in(lane, shift))
+  waits = waits_of(shift)
 
   // A late car costs as much at the gate as at a lane's front, or blocking a lane would hide it.
   total
-    + queues.sum(queue => trouble_in(queue, shift.takt))
+    + trouble_in_lanes(waits, shift)
     + shift.coming.sum(car => car.lateness(shift.takt)) * (per_late_takt + per_takt_out_of_order)
-    + takts_lost_to_traps(queues, shift) * per_idle_takt
+    + takts_lost_to_traps(waits, shift.takt) * per_idle_takt
     + Option.all.sum(option => pressure(shift, option))
 }
 
@@ -53,20 +53,25 @@ fn pressure(shift: Shift, option: Option) -> Int {
 
 // A waiting car is `free` from the takt when its own hold is over, and its way is `clear` from the
 // takt when those ahead of it are. Each is none if that waits on an open hold, which may never end.
-data Wait { car: read Car, free: Int?, clear: Int? }
+data Wait { free: Int?, clear: Int? }
 
-// A lane's cars, front first, and when the way will be clear for one that's parked behind them.
-data Queue { waits: List<Wait>, clear: Int? }
+// One for each car in each lane, front first, and then for each that's coming.
+fn waits_of(shift: Shift) -> List<Wait> {
+  var waits = List<Wait>(), first_clear: Int? = none
+  for lane in shift.lanes {
+    var clear: Int? = shift.takt
+    for car in lane.cars() {
+      free = free_from(shift, car)
+      waits.push(Wait { free, clear })
+      clear = later_of(clear, free)
+    }
 
-fn queue_in(lane: Lane, shift: Shift) -> Queue {
-  var queue = Queue { waits: [], clear: shift.takt }
-  for car in lane.cars() {
-    free = free_from(shift, car)
-    queue.waits.push(Wait { car, free, clear: queue.clear })
-    queue.clear = later_of(queue.clear, free)
+    if clear is some(takt) { first_clear = min(takt, first_clear else takt) }
   }
 
-  queue
+  // The cars that are coming can all go through whichever lane is clear first.
+  for car in shift.coming { waits.push(Wait { free: free_from(shift, car), clear: first_clear }) }
+  waits
 }
 
 fn free_from(shift: Shift, car: Car) -> Int? {
@@ -76,11 +81,21 @@ fn free_from(shift: Shift, car: Car) -> Int? {
 
 fn later_of(one: Int?, other: Int?) -> Int? { max(try one, try other) }
 
+fn trouble_in_lanes(waits: [Wait], shift: Shift) -> Int {
+  var total = 0, first = 0
+  for lane in shift.lanes {
+    total += trouble_in(lane, waits[first..], shift.takt)
+    first += lane.cars().size
+  }
+
+  total
+}
+
 // What a lane's cars will cost if they leave one in each takt, as soon as their timed holds allow.
-fn trouble_in(queue: Queue, takt: Int) -> Int {
+fn trouble_in(lane: Lane, waits: [Wait], takt: Int) -> Int {
   var total = 0, earliest = takt, latest_due = 0
-  for wait in queue.waits {
-    car = wait.car
+  for at, car in lane.cars() {
+    wait = waits[at]
     if wait.free is some(free) {
       earliest = max(earliest, free)
       if wait.clear is none { total += per_stranded_car }
@@ -98,12 +113,8 @@ fn trouble_in(queue: Queue, takt: Int) -> Int {
 
 // Once the free cars have run out, the line stands still. This counts the takts of that which could
 // have been filled by cars that are trapped behind a hold.
-fn takts_lost_to_traps(queues: [Queue], shift: Shift) -> Int {
-  // The cars that are coming can all go through whichever lane is clear first.
-  first_clear = queues.filter_map(queue => queue.clear).min()
-  waits = queues.flat_map(queue => queue.waits)
-    + shift.coming.map(car => Wait { car, free: free_from(shift, car), clear: first_clear })
-  run_out = shift.takt + waits.count(wait => later_of(wait.free, wait.clear) == shift.takt)
+fn takts_lost_to_traps(waits: [Wait], takt: Int) -> Int {
+  run_out = takt + waits.count(wait => later_of(wait.free, wait.clear) == takt)
 
   // The empty takts begin at `run_out`, and the first `lost` of them have been put down to earlier
   // cars. This car could fill the next one, or a later one if its own hold lasts longer. If it will
