@@ -35,54 +35,65 @@ pub fn split(text: Str, edit faults: List<Fault>) -> List<Record> {
   while next < lines.size {
     invariant if faults.is_empty() { next <= lines.size and covers(found, lines, next) }
 
-    rest = lines[next..]
-    next += 1
-    line = next
-    if is_blank(rest[0]) { continue }
-
-    if headings_in(rest, layout) is some(fresh) {
-      for reason in fresh.mistakes() { faults.push(Fault { line, reason }) }
-      layout = fresh
-      continue
+    row = read_row(lines[next..], next + 1, layout)
+    match row.content {
+      :nothing => {}
+      :headings(fresh) => layout = fresh
+      :car(record) => found.push(record)
     }
 
-    some(current) = layout else {
-      faults.push(Fault { line, reason: "There's no row of headings above it." })
-      continue
-    }
-
-    (cells, breaks) = first_row(rest, current.separator) else {
-      faults.push(Fault { line, reason: "A quote is out of place, or isn't closed." })
-      continue
-    }
-
-    // A broken cell may have swallowed other cars' rows. Each begins where the one before it ends.
-    if not breaks.is_empty() {
-      faults.append(List.filled_by(breaks.size, at => Fault {
-        line: line + breaks[..at].sum(),
-        reason: line_break,
-      }))
-
-      next += breaks.sum()
-      continue
-    }
-
-    if cells.all(cell => cell.is_empty()) { continue }
-    if current.has_stray(cells) {
-      faults.push(Fault { line, reason: "A cell has no heading." })
-    }
-
-    found.push(Record { line, cells: current.by_column(cells) })
+    faults.append(row.faults)
+    next += row.lines
   }
 
   found
 }
 
+type Content = nothing | headings(Layout) | car(Record)
+
+// What one row of the text turned out to be, and how many lines it took up.
+type Reading { content: Content = :nothing, faults: List<Fault> = [], lines: Size = 1 }
+
+// Reads the row that `lines` begin with, which is on this line of the text.
+fn read_row(lines: [Text], line: Int, layout: Layout?) -> Reading {
+  if is_blank(lines[0]) { return Reading {} }
+  if headings_in(lines, layout) is some(fresh) {
+    faults = fresh.mistakes().map(reason => Fault { line, reason })
+    return Reading { content: :headings(fresh), faults }
+  }
+
+  some(current) = layout else return unreadable(line, "There's no row of headings above it.")
+  current.read_car(lines, line)
+}
+
+fn Layout.read_car(self, lines: [Text], line: Int) -> Reading {
+  row = first_row(lines, @separator)
+    else return unreadable(line, "A quote is out of place, or isn't closed.")
+
+  // A broken cell may have swallowed other cars' rows.
+  if not row.broken_cells.is_empty() {
+    faults = row.broken_cells.map(below => Fault { line: line + below, reason: line_break })
+    return Reading { faults, lines: row.lines }
+  }
+
+  if row.cells.all(cell => cell.is_empty()) { return Reading {} }
+  Reading {
+    content: :car(Record { line, cells: @by_column(row.cells) }),
+    faults: if @has_stray(row.cells) {
+      [Fault { line, reason: "A cell has no heading." }]
+    } else {
+      []
+    },
+  }
+}
+
+fn unreadable(line: Int, reason: Str) -> Reading { Reading { faults: [Fault { line, reason }] } }
+
 // Whether each of the first `count` lines has a record, unless it's blank or has headings.
 spec fn covers(found: [Record], lines: [Text], count: Int) -> Bool {
   every at in 0..count {
     (any record in found { record.line == at + 1 }) or is_blank(lines[at]) or any it in separators {
-      (first_row(lines[at..], it) is some((cells, _)) and cells.all(cell => cell.is_empty()))
+      (first_row(lines[at..], it) is some(row) and row.cells.all(cell => cell.is_empty()))
         or (Layout.read(lines[at], it) is some(layout) and layout.known() >= 2)
     }
   }
@@ -96,16 +107,28 @@ fn is_blank(line: Str) -> Bool {
   unicode.trim(line.replace(",", "").replace(";", "")).is_empty()
 }
 
-// The first row's cells, and the number of line breaks in each one that has any.
-fn first_row(lines: [Text], separator: Separator) -> (List<Text>, List<Int>)? {
+// A row's cells, and how many lines they take up. For each cell that has a line break in it,
+// `broken_cells` says how many lines below the row's first that cell begins.
+type Row { cells: List<Text> = [], lines: Size = 1, broken_cells: List<Size> = [] }
+
+fn Row.add(edit self, cell: Str) {
+  if cell.has('\n') {
+    @broken_cells.push(@lines - 1)
+    @lines += cell.bytes.count(it => it == '\n')
+  }
+
+  @cells.push(unicode.trim(cell))
+}
+
+fn first_row(lines: [Text], separator: Separator) -> Row? {
   leniency = csv.Leniency { quotes: :allow_bare, trim_around_quotes: true }
   var reader = csv.line_reader_with(csv.Options { separator, leniency })
   for line in lines {
     match reader.add_line(line) {
       :row => {
-        breaks =
-          reader.row.map(cell => cell.bytes.count(it => it == '\n')).filter(count => count > 0)
-        return (reader.row.map(cell => copy unicode.trim(cell)), breaks)
+        var row = Row {}
+        for cell in reader.row { row.add(cell) }
+        return row
       }
       :invalid(_) => return none
       :need_input => {}
@@ -127,15 +150,15 @@ fn headings_in(lines: [Text], current: Layout?) -> Layout? {
 fn Layout.read(line: Str, separator: Separator) -> Layout? {
   require separators.has(separator)
 
-  (headings, _) = try first_row([line], separator)
+  headings = try first_row([line], separator)?.cells
   Layout { separator, columns: headings.map(it => Column.from_name(it.lower_ascii())), headings }
 }
 
 fn Layout.known(self) -> Int { @columns.count(column => column is not none) }
 
 fn Layout.has_car_number(self, lines: [Text]) -> Bool {
-  (cells, _) = first_row(lines, @separator) else return false
-  @by_column(cells).get(:car)?.to_int() is not none
+  row = first_row(lines, @separator) else return false
+  @by_column(row.cells).get(:car)?.to_int() is not none
 }
 
 fn Layout.mistakes(self) -> List<Text> {
