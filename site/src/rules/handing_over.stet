@@ -2,11 +2,11 @@
 import csv
 import ./cars { Car, Option }
 import ./holds { is_held }
-import ./lanes { letter }
 import ./records { Column }
 import ./sheet { Lack, Place, Row, has_hold, last_takt, listed_in }
 import ./shift { Shift }
 import ./spacing { longest_run, recent }
+import ./spelling
 
 part handing_over_proof
 
@@ -76,23 +76,11 @@ pub fn text(shift: Shift) -> Text {
 fn cell(row: Row, column: Column) -> Text {
   match column {
     :car => "{row.car.number}"
-    :place => if row.place is :lane(lane) {
-      letter(lane)
-    } else if row.place == :sent {
-      "sent"
-    } else {
-      "paint"
-    }
-    :options => row.car.options.map(option => option.label.lower_ascii()).join("+")
+    :place => spelling.of_place(row.place)
+    :options => row.car.options.map(spelling.of_option).join(spelling.plus)
     :due => if row.place == :sent { "" } else { "{row.car.due}" }
     :ready => if row.place == :paint { "{row.car.ready}" } else { "" }
-    :held => if row.lack?.until is some(end) {
-      "{end}"
-    } else if row.lack is none {
-      ""
-    } else {
-      "open"
-    }
+    :held => if row.lack is some(lack) { spelling.of_hold(lack) } else { "" }
     // A shift that was saved earlier can have a line break here, which a sheet can't.
     :part => (row.lack?.part else "").replace("\n", " ")
     :color => row.car.paint.name

@@ -3,6 +3,7 @@ import ./adviser
 import ./alerts
 import ./cars { Option }
 import ./forecast
+import ./lanes { letter }
 import ./logbook { Logbook, read_logbook }
 import ./moves { Move }
 import ./opening

@@ -5,6 +5,7 @@ import ./holds { unnamed_part }
 import ./lanes { letter }
 import ./records { Column, Fault, Record }
 import ./sheet { Lack, Place, Row, last_number, last_takt, longest_part, most_cars }
+import ./spelling
 
 // There's one fault for each faulty line, in order.
 pub data Faulty { faults: List<Fault> }
@@ -63,7 +64,7 @@ pub fn open_beneath(filled: Str, file: Str) -> Opened {
 // Any faults are left to be listed when the sheet is started.
 fn sent_rows(text: Str) -> Int {
   var faults = List<Fault>()
-  records.split(text, edit faults).count(record => is_sent(record))
+  records.split(text, edit faults).count(record => is_in(record, :sent))
 }
 
 fn by_line(faults: [Fault]) -> List<Fault> {
@@ -107,7 +108,9 @@ fn Reader.reject(edit self, record: Record, column: Column, wanted: Str) {
 
 fn cell(record: Record, column: Column) -> Str { record.cells.get(column) else "" }
 
-fn is_sent(record: Record) -> Bool { cell(record, :place).upper_ascii() == "SENT" }
+fn is_in(record: Record, place: Place) -> Bool {
+  cell(record, :place).equals_no_case_ascii(spelling.of_place(place))
+}
 
 fn number_in(record: Record, column: Column, low: Int, high: Int) -> Int? {
   number = try cell(record, column).to_int()
@@ -118,8 +121,9 @@ fn Reader.row(edit self, record: Record) -> Row {
   number = @number(record)
   place = @place(record)
   options = @options(record)
-  due = if place == :sent { 0 } else { @due(record, is_needed: place is not none) }
-  ready = if place == :paint { @ready(record) } else { @ignored_ready(record) }
+  due = if place == :sent { 0 } else { @due(record, place) }
+  if place != :paint { @check_unused_ready(record) }
+  ready = if place == :paint { @ready(record) } else { 0 }
   lack = @lack(record)
   if place == :sent and lack is not none { @report(record, "A sent car can't be held.") }
   Row {
@@ -144,21 +148,21 @@ fn Reader.number(edit self, record: Record) -> Int {
 }
 
 fn Reader.place(edit self, record: Record) -> Place? {
-  if is_sent(record) { return :sent }
-  word = cell(record, :place).upper_ascii()
-  if word == "PAINT" { return :paint }
+  if is_in(record, :sent) { return :sent }
+  if is_in(record, :paint) { return :paint }
 
   for lane in 0..@lanes {
-    if word != letter(lane) { continue }
+    if not is_in(record, :lane(lane)) { continue }
     @cars_in_lane.get_or_insert(lane, 0) += 1
     if (@cars_in_lane.get(lane) else 0) > @places {
-      @report(record, "Lane {word} has only {@places} places.")
+      @report(record, "Lane {letter(lane)} has only {@places} places.")
     }
 
     return :lane(lane)
   }
 
-  @reject(record, :place, "\"sent\", \"paint\" or a lane from A to {letter(@lanes - 1)}")
+  (sent, paint) = (spelling.of_place(:sent), spelling.of_place(:paint))
+  @reject(record, :place, "\"{sent}\", \"{paint}\" or a lane from A to {letter(@lanes - 1)}")
   none
 }
 
@@ -166,19 +170,19 @@ fn Reader.options(edit self, record: Record) -> List<Option> {
   text = cell(record, :options).lower_ascii()
   if text.is_empty() { return [] }
 
-  names = text.split('+').map(name => unicode.trim(name))
-  known = Option.all.map(option => option.label.lower_ascii())
+  names = text.split_text(spelling.plus).map(name => unicode.trim(name))
+  known = Option.all.map(spelling.of_option)
   if not names.all(name => known.has(name)) {
-    @reject(record, :options, "any of {known.join(", ")}, joined by \"+\"")
+    @reject(record, :options, "any of {known.join(", ")}, joined by \"{spelling.plus}\"")
   }
 
   Option.all.filter(option => names.has(known[Int(option)]))
 }
 
 // A car whose place can't be read may have been meant as a sent one, which needs no takt.
-fn Reader.due(edit self, record: Record, is_needed: Bool = true) -> Int {
+fn Reader.due(edit self, record: Record, place: Place?) -> Int {
   number_in(record, :due, -last_takt, last_takt) else {
-    if is_needed or not cell(record, :due).is_empty() {
+    if place is not none or not cell(record, :due).is_empty() {
       @reject(record, :due, "a takt from {-last_takt} to {last_takt}")
     }
 
@@ -206,13 +210,11 @@ fn Reader.ready(edit self, record: Record) -> Int {
 }
 
 // Only a paint car needs a ready. But in a row that's a comma short, this is where the hold lands.
-fn Reader.ignored_ready(edit self, record: Record) -> Int {
+fn Reader.check_unused_ready(edit self, record: Record) {
   written = cell(record, :ready)
   if not written.is_empty() and not is_whole_number(written) {
     @reject(record, :ready, "a whole number or blank")
   }
-
-  0
 }
 
 // It can be too long for an Int.
@@ -231,8 +233,8 @@ fn Reader.lack(edit self, record: Record) -> Lack? {
   if held.is_empty() { return none }
 
   until = number_in(record, :held, 2, last_takt)
-  if until is none and held != "open" {
-    @reject(record, :held, "a takt from 2 to {last_takt}, \"open\" or blank")
+  if until is none and held != spelling.open_hold {
+    @reject(record, :held, "a takt from 2 to {last_takt}, \"{spelling.open_hold}\" or blank")
   }
 
   Lack { part: if written.is_empty() { unnamed_part } else { written }, until }
