@@ -49,20 +49,8 @@ pub fn read(text: Str, lanes: Size, places: Size) -> List<Row> {
   rows
 }
 
-// What the form holds once a file has been opened.
-pub data Opened { text: Text, replaces_sent: Bool }
-
-// Puts a file beneath the sent rows that were filled in, unless it has sent rows of its own.
-pub fn open_beneath(filled: Str, file: Str) -> Opened {
-  claim result.text == if result.replaces_sent { file } else { filled + file }
-
-  pasted = filled + file
-  replaces_sent = 0 < sent_rows(filled) < sent_rows(pasted)
-  Opened { text: if replaces_sent { file } else { pasted }, replaces_sent }
-}
-
-// Any faults are left to be listed when the sheet is started.
-fn sent_rows(text: Str) -> Int {
+// How many sent rows the text has. Any faults are left to be listed when the sheet is started.
+pub fn sent_rows(text: Str) -> Int {
   var faults = List<Fault>()
   records.split(text, edit faults).count(record => is_in(record, :sent))
 }

@@ -164,21 +164,6 @@ test "a damaged sheet is refused, or else all of it fits the buffer" (edits: Lis
   expect sheet.fits(rows, 3, 2)
 }
 
-test "a file replaces the filled-in cars just when it has a sent row, however it's written" {
-  filled = headings + "1,sent,sunroof,,,,,silver\n"
-  (last_row, is_sent) = each(("\" Sent\"|3", true), ("SENT|1", true), ("B|3||5|2|sent", false))
-  (mark, ending) = each(("", "\n"), ("\u{feff}", "\r\n"))
-  file = "{mark}Place|car|options|due|held|part\nA|2||5\n{last_row}"
-    .replace("|", each(",", ";", "\t"))
-    .replace("\n", ending)
-  opened = open_beneath(filled, file)
-  expect opened.replaces_sent == is_sent
-  expect read(opened.text, 3, 2) == read(if is_sent { file } else { "{filled}\n{file}" }, 3, 2)
-
-  // With nothing filled in, there's nothing to replace.
-  expect open_beneath("", file) == Opened { text: file, replaces_sent: false }
-}
-
 const stray_quote = """
   car,place,options,due,held,part
   1,A,,5,open,"axle

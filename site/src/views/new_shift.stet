@@ -3,9 +3,9 @@ import widgets/dialog
 import ../commands
 import ../rules/cars { Option }
 import ../rules/handing_over
-import ../rules/records { Fault }
 import ../rules/setup { BookNumber, Roster, Setup, largest_side, last_book, smallest_side }
 import ../rules/sheet { most_cars }
+import ../rules/sheet_draft { SheetDraft }
 import ../rules/sheet_reader
 import ../rules/spacing { Limit, longest_run }
 import ../session
@@ -16,31 +16,20 @@ pub view NewShift() {
   var draft = Setup { ..session.setup, sheet: none }
   var book: BookNumber? = session.setup.next_book()
   var is_own = session.setup.sheet is not none
+  var sheet = SheetDraft(cars_just_sent())
 
-  // The cars that the last shift sent, which the next one's spacing has to count.
-  var filled = if session.setup.sheet is not none and session.shift.is_over() {
-    handing_over.text(session.shift)
-  } else {
-    ""
-  }
-
-  var text = @filled
-  var is_filled_replaced = false
-  var faults = List<Fault>()
-
-  fn open_file(contents: Str) {
-    opened = sheet_reader.open_beneath(@filled, contents)
-    (@text, @is_filled_replaced, @faults) = (opened.text, opened.replaces_sent, [])
+  fn open_file(contents: Text?) {
+    if contents is some(text) { @sheet.open(text) } else { @sheet.refuse_file() }
   }
 
   fn chosen() -> Setup? {
     if not @is_own { return Setup { ..@draft, book: try @book } }
-    Setup { ..@draft, sheet: sheet_reader.read(@text, @draft.lanes, @draft.places) }
+    Setup { ..@draft, sheet: sheet_reader.read(@sheet.text, @draft.lanes, @draft.places) }
   }
 
   fn start() {
     setup = chosen() catch faulty {
-      @faults = faulty.faults
+      @sheet.refuse(faulty.faults)
       Window.focus("faults")
       return
     }
@@ -82,9 +71,9 @@ pub view NewShift() {
       </div>
       if @is_own {
         <SheetField
-          text={edit @text}
-          faults={edit @faults}
-          is_filled_replaced={@is_filled_replaced}
+          text={edit @sheet.text}
+          faults={@sheet.faults}
+          is_filled_replaced={@sheet.is_filled_replaced}
           on.open={open_file(value)}
         />
       }
@@ -130,6 +119,12 @@ pub view NewShift() {
       </footer>
     </form>
   </dialog.Dialog>
+}
+
+// After a finished shift of our own cars, the next sheet begins with its handover.
+fn cars_just_sent() -> Text {
+  if session.setup.sheet is none or not session.shift.is_over() { return "" }
+  handing_over.text(session.shift)
 }
 
 // Only sensible limits can be picked, since shortening the run lowers the count with it.

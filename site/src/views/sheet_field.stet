@@ -6,21 +6,13 @@ import ../rules/records { Fault }
 
 const example = "car,place,options,due\n501,sent,sunroof,\n611,A,tow bar+leather,3\n701,paint,,6"
 
-pub view SheetField(
-  edit text: Text,
-  edit faults: List<Fault>,
-  is_filled_replaced: Bool,
-  on.open: Text,
-) {
+// `on.open` gets a file's text, or none if it isn't text.
+pub view SheetField(edit text: Text, faults: List<Fault>, is_filled_replaced: Bool, on.open: Text?) {
   action open(file: File) {
     restart if running
 
-    if await Files.read_text(file) is some(contents) {
-      await on.open(contents)
-    } else {
-      reason = "That file isn't UTF-8 text. Save it as CSV UTF-8, or paste its cells here."
-      @faults = [Fault { line: none, reason }]
-    }
+    contents = await Files.read_text(file)
+    await on.open(contents)
   }
 
   <div class="sheet-field">
@@ -53,9 +45,9 @@ pub view SheetField(
       />
       <p id="way-out-of-sheet">"Tab types a tab here. To move on, press Escape and then Tab."</p>
     </div>
-    if not @faults.is_empty() {
+    if not faults.is_empty() {
       <ul id="faults" class="bare faults" role="alert" aria-label="Faults" tabindex="0">
-        for at, fault in @faults key at {
+        for at, fault in faults key at {
           <li>
             if fault.line is some(line) { <b>"Line {line}: "</b> } {fault.reason}
           </li>
