@@ -70,7 +70,10 @@ fn waits_of(shift: Shift) -> List<Wait> {
   }
 
   // The cars that are coming can all go through whichever lane is clear first.
-  for car in shift.coming { waits.push(Wait { free: free_from(shift, car), clear: first_clear }) }
+  for car in shift.coming {
+    waits.push(Wait { free: free_from(shift, car), clear: first_clear })
+  }
+
   waits
 }
 

@@ -7,7 +7,12 @@ import ../rules/records { Fault }
 const example = "car,place,options,due\n501,sent,sunroof,\n611,A,tow bar+leather,3\n701,paint,,6"
 
 // `on.open` gets a file's text, or none if it isn't text.
-pub view SheetField(edit text: Text, faults: List<Fault>, is_filled_replaced: Bool, on.open: Text?) {
+pub view SheetField(
+  edit text: Text,
+  faults: List<Fault>,
+  is_filled_replaced: Bool,
+  on.open: Text?,
+) {
   action open(file: File) {
     restart if running
 
